@@ -1,0 +1,98 @@
+// The shape of a tree: which location is inside which. A location's id is its position in
+// `locations`, and a *branch* is a location together with all that's inside it.
+
+// The id of the location that has all the others inside it. Its path is empty.
+pub const root = 0
+
+pub data Location {
+  path: List<Text>,
+  lineage: List<Size>,  // The ids on the way from the root to this location, including both.
+  parts: List<Size>,    // The locations directly inside this one, in the order they were added.
+}
+
+pub type Layout {
+  pub readonly locations: List<Location>,
+  pub readonly levels: List<List<Size>>,  // The ids at each depth. The root is alone at depth 0.
+  ids: Map<List<Text>, Size>,
+}
+  claim @locations.size > 0 and @locations[root].path.is_empty()
+  claim every location in @locations {
+    location.lineage.size == location.path.size + 1 and location.path.size < @levels.size
+  }
+  // A lineage has the location at each prefix of the path.
+  claim every id, location in @locations { location.lineage.last() == id }
+  claim every location in @locations {
+    every depth, outer in location.lineage {
+      outer < @locations.size
+        and @locations[outer].lineage == location.lineage[..depth + 1]
+        and @locations[outer].path == location.path[..depth]
+    }
+  }
+  // Each location but the root is listed once, as a part of its parent.
+  claim every id, location in @locations {
+    location.parts.all_distinct(part => part) and every part in location.parts {
+      part < @locations.size and parent_of(@locations[part]) == id
+    }
+  }
+  claim every id, location in @locations {
+    if parent_of(location) is some(parent) { @locations[parent].parts.has(id) }
+  }
+  // The levels and the ids are indexes of the locations.
+  claim every id, location in @locations { @levels[location.path.size].has(id) }
+  claim every depth, level in @levels {
+    every id in level { id < @locations.size and @locations[id].path.size == depth }
+  }
+  claim every id, location in @locations { @ids.get(location.path) == id }
+  claim every path, id in @ids { id < @locations.size and @locations[id].path == path }
+
+pub spec fn parent_of(location: Location) -> Size? {
+  location.lineage.get(location.lineage.size - 2)
+}
+
+// Returns a layout that has only the root, and takes paths of up to `max_depth` names.
+pub fn Layout.new(max_depth: Size) -> Layout {
+  claim result.levels.size == max_depth + 1
+  claim result.locations.size == 1 and result.locations[root].parts.is_empty()
+
+  var levels = List.filled(max_depth + 1, List<Size>()), ids = Map<List<Text>, Size>()
+  levels[0].push(root)
+  ids[[]] = root
+  Layout { locations: [Location { path: [], lineage: [root], parts: [] }], levels, ids }
+}
+
+pub fn Layout.find(self, path: [Text]) -> Size? {
+  claim if result is some(id) {
+    id < @locations.size and @locations[id].path == path
+  } else {
+    every location in @locations { location.path != path }
+  }
+
+  try @ids.get(path)
+}
+
+// Adds a location directly inside `parent`, and returns its id.
+pub fn Layout.add_part(edit self, parent: Size, name: Str) -> Size {
+  proved require parent < @locations.size and @locations[parent].path.size + 1 < @levels.size
+  proved require every location in @locations { location.path != @locations[parent].path + [name] }
+
+  claim result == old @locations.size and @locations.size == result + 1
+  claim @levels.size == old @levels.size
+  claim @locations[result].path == (old @locations)[parent].path + [name]
+  claim @locations[result].parts.is_empty()
+  claim every id, was in old @locations {
+    @locations[id].path == was.path
+      and @locations[id].lineage == was.lineage
+      and @locations[id].parts == if id == parent { was.parts + [result] } else { was.parts }
+  }
+
+  id = @locations.size
+  var part = Location { ..@locations[parent], parts: [] }
+  part.path.push(name)
+  part.lineage.push(id)
+
+  @locations[parent].parts.push(id)
+  @levels[part.path.size].push(id)
+  @ids[part.path] = id
+  @locations.push(part)
+  id
+}
