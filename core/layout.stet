@@ -49,6 +49,10 @@ pub spec fn parent_of(location: Location) -> Size? {
   location.lineage.get(location.lineage.size - 2)
 }
 
+pub spec fn Layout.is_inside(self, id: Size, branch: Size) -> Bool {
+  @locations.get(id) is some(location) and location.lineage.has(branch)
+}
+
 // Returns a layout that has only the root, and takes paths of up to `max_depth` names.
 pub fn Layout.new(max_depth: Size) -> Layout {
   claim result.levels.size == max_depth + 1
@@ -95,4 +99,19 @@ pub fn Layout.add_part(edit self, parent: Size, name: Str) -> Size {
   @ids[part.path] = id
   @locations.push(part)
   id
+}
+
+// Whatever is in a branch, apart from the branch's own location, is in exactly one of its parts.
+pub proof fn inside_one_part(layout: Layout, id: Size, branch: Size) {
+  require id < layout.locations.size, branch < layout.locations.size
+
+  spec parts = layout.locations[branch].parts
+  spec lineage = layout.locations[id].lineage
+  spec depth = layout.locations[branch].path.size
+  claim every part in parts {
+    layout.is_inside(id, part) == (lineage.get(depth + 1) == part)
+  }
+
+  claim (layout.is_inside(id, branch) and id != branch)
+    == (lineage.get(depth + 1) is some(part) and parts.has(part))
 }

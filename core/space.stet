@@ -1,0 +1,133 @@
+// The places of every location, and how many are free in each branch.
+
+import ./layout { Layout, inside_one_part, root }
+import ./places { Places }
+
+// A place, by the id of its location.
+pub data Spot { location: Size, number: Size }
+
+// Both lists are indexed by a location's id.
+pub type Space {
+  pub readonly layout: Layout,
+  pub readonly places: List<Places>,
+  pub readonly room: List<Size>,
+}
+  claim @places.size == @layout.locations.size and @room.size == @layout.locations.size
+  // A branch's room is its location's own free places, plus the room of its parts.
+  claim every id, location in @layout.locations {
+    @room[id] == @places[id].free + room_in(@room, location.parts)
+  }
+
+pub spec fn room_in(room: [Size], branches: [Size]) -> Int {
+  branches.sum(branch => room.get(branch) else 0)
+}
+
+pub spec fn Space.has(self, spot: Spot) -> Bool {
+  spot.location < @places.size and spot.number < @places[spot.location].capacity
+}
+
+pub spec fn Space.is_held(self, spot: Spot) -> Bool {
+  spot.location < @places.size and @places[spot.location].is_held(spot.number)
+}
+
+pub fn Space.new(max_depth: Size) -> Space {
+  claim result.layout.levels.size == max_depth + 1
+  claim every spot: Spot { not result.is_held(spot) }
+
+  Space { layout: Layout.new(max_depth), places: [Places.new(0)], room: [0] }
+}
+
+// Returns the id of the location at `path`, after adding it and any outer ones that are missing.
+pub fn Space.find_or_add(edit self, path: [Text]) -> Size {
+  proved require path.size < @layout.levels.size
+  claim result < @places.size and @layout.locations[result].path == path
+  claim @layout.levels.size == old @layout.levels.size
+  claim every spot: Spot { @is_held(spot) == (old self).is_held(spot) }
+  claim every id, places in @places {
+    places.capacity == 0
+      or (id < old @places.size
+        and places.capacity == (old @places)[id].capacity
+        and @layout.locations[id].path == (old @layout).locations[id].path)
+  }
+
+  var id: Size = root
+  for depth, name in path {
+    invariant id < @places.size and @layout.locations[id].path == path[..depth]
+
+    id = @layout.find(path[..=depth]) else { @add_part(id, name) }
+  }
+
+  id
+}
+
+fn Space.add_part(edit self, parent: Size, name: Str) -> Size {
+  proved require parent < @places.size
+  proved require @layout.locations[parent].path.size + 1 < @layout.levels.size
+  proved require every location in @layout.locations {
+    location.path != @layout.locations[parent].path + [name]
+  }
+
+  @places.push(Places.new(0))
+  @room.push(0)
+  @layout.add_part(parent, name)
+}
+
+// Gives places to a location that has none yet.
+pub fn Space.furnish(edit self, id: Size, capacity: Size) {
+  proved require id < @places.size and @places[id].capacity == 0
+  claim identical(@layout, old @layout)
+  claim every spot: Spot { @is_held(spot) == (old self).is_held(spot) }
+
+  @places[id] = Places.new(capacity)
+  change_room(edit @room, @layout, id, capacity)
+}
+
+// Records that the location `id` has gained or lost free places, in each branch that has it inside.
+fn change_room(edit room: List<Size>, layout: Layout, id: Size, change: Int) {
+  proved require room.size == layout.locations.size and id < room.size
+  claim room.size == old room.size
+  claim every branch, was in old room {
+    room[branch] == was + if layout.is_inside(id, branch) { change } else { 0 }
+  }
+
+  claim every branch, location in layout.locations {
+    room[branch] - room_in(room, location.parts)
+      == (old room)[branch]
+        - room_in(old room, location.parts)
+        + if branch == id { change } else { 0 }
+  }
+
+  for branch in layout.locations[id].lineage { room[branch] += change }
+
+  prove every branch, location in layout.locations {
+    room_in(room, location.parts)
+      == room_in(old room, location.parts)
+        + if layout.is_inside(id, branch) and branch != id { change } else { 0 }
+  } by {
+    parts_follow(layout, old room, room, id, change, branch)
+  }
+}
+
+// A location is in at most one of a branch's parts, so their room changes only once.
+proof fn parts_follow(
+  layout: Layout,
+  was: [Size],
+  now: [Size],
+  id: Size,
+  change: Int,
+  branch: Size,
+) {
+  require was.size == layout.locations.size, now.size == was.size, id < was.size, branch < was.size
+  require every other in 0..was.size {
+    now[other] == was[other] + if layout.is_inside(id, other) { change } else { 0 }
+  }
+
+  spec parts = layout.locations[branch].parts
+  claim room_in(now, parts)
+    == room_in(was, parts) + if layout.is_inside(id, branch) and branch != id { change } else { 0 }
+
+  inside_one_part(layout, id, branch)
+  if parts.find_where(part => layout.is_inside(id, part)) is some(at) {
+    sum_differs_at(parts, at, part => Int(now.get(part) else 0), part => Int(was.get(part) else 0))
+  }
+}
