@@ -49,6 +49,8 @@ pub spec fn parent_of(location: Location) -> Size? {
   location.lineage.get(location.lineage.size - 2)
 }
 
+pub spec fn Layout.depth(self, id: Int) -> Int { @locations.get(id)?.path.size else 0 }
+
 pub spec fn Layout.is_inside(self, id: Size, branch: Size) -> Bool {
   @locations.get(id) is some(location) and location.lineage.has(branch)
 }

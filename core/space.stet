@@ -22,8 +22,8 @@ pub spec fn room_in(room: [Size], branches: [Size]) -> Int {
   branches.sum(branch => room.get(branch) else 0)
 }
 
-pub spec fn Space.has(self, spot: Spot) -> Bool {
-  spot.location < @places.size and spot.number < @places[spot.location].capacity
+pub spec fn Space.is_free(self, spot: Spot) -> Bool {
+  spot.location < @places.size and @places[spot.location].is_free(spot.number)
 }
 
 pub spec fn Space.is_held(self, spot: Spot) -> Bool {

@@ -1,0 +1,132 @@
+// Chooses the branch for a group, and the places in that branch.
+
+import ./layout { inside_one_part }
+import ./space { Space, Spot, room_in }
+
+// No branch on a narrower level has room for `size`, and none on this one has it with less to
+// spare.
+pub spec fn is_tightest(space: Space, branch: Size, size: Int) -> Bool {
+  branch < space.room.size and space.room[branch] >= size and every other, room in space.room {
+    if room >= size {
+      space.layout.depth(other) < space.layout.depth(branch)
+        or (space.layout.depth(other) == space.layout.depth(branch) and room >= space.room[branch])
+    }
+  }
+}
+
+// Returns the tightest branch that has room for `size`, at depth `widest` or deeper.
+pub fn tightest_branch(space: Space, size: Size, widest: Size) -> Size? {
+  claim if result is some(branch) {
+    is_tightest(space, branch, size) and space.layout.depth(branch) >= widest
+  } else {
+    every branch, room in space.room { space.layout.depth(branch) < widest or room < size }
+  }
+
+  for depth in reverse widest..space.layout.levels.size {
+    invariant every branch, room in space.room { space.layout.depth(branch) < depth or room < size }
+
+    if snuggest(space.room, space.layout.levels[depth], size) is some(branch) { return branch }
+  }
+
+  none
+}
+
+// Of the branches that have room for `size`, returns the first with the least room.
+fn snuggest(room: [Size], branches: [Size], size: Size) -> Size? {
+  proved require every branch in branches { branch < room.size }
+  claim if result is some(best) { branches.has(best) and room[best] >= size }
+  claim every branch in branches {
+    if room[branch] >= size { result is some(best) and room[best] <= room[branch] }
+  }
+
+  var best: Size? = none
+  for at, branch in branches {
+    invariant if best is some(so_far) { branches.has(so_far) and room[so_far] >= size }
+    invariant every seen in branches[..at] {
+      if room[seen] >= size { best is some(so_far) and room[so_far] <= room[seen] }
+    }
+
+    if room[branch] == size { return branch }
+    if room[branch] < size or (best is some(so_far) and room[so_far] <= room[branch]) { continue }
+    best = branch
+  }
+
+  best
+}
+
+// Returns `count` free places in a branch. The location's own places go first, since no group that
+// needs a narrower branch can use them.
+pub fn pick_spots(space: Space, branch: Size, count: Size) -> List<Spot> {
+  proved require branch < space.room.size and count <= space.room[branch]
+  decreases space.layout.levels.size - space.layout.depth(branch)
+  claim terminates
+  claim result.size == count and result.all_distinct(spot => spot)
+  claim every spot in result {
+    space.is_free(spot) and space.layout.is_inside(spot.location, branch)
+  }
+
+  own = space.places[branch]
+  var spots = own.first_free(min(count, own.free)).map(number => Spot { location: branch, number })
+  shares = share_out(space.room, space.layout.locations[branch].parts, count - spots.size)
+  for at, share in shares {
+    invariant spots.size == min(count, own.free) + shares[..at].sum(done => done.count)
+    invariant spots.all_distinct(spot => spot)
+    invariant every spot in spots {
+      space.is_free(spot) and space.layout.is_inside(spot.location, branch)
+    }
+
+    invariant every spot in spots {
+      every later in at..shares.size {
+        not space.layout.is_inside(spot.location, shares[later].part)
+      }
+    }
+
+    prove every id: Size {
+      if space.layout.is_inside(id, share.part) {
+        space.layout.is_inside(id, branch) and every later in at + 1..shares.size {
+          not space.layout.is_inside(id, shares[later].part)
+        }
+      }
+    } by {
+      inside_one_part(space.layout, id, branch)
+    }
+
+    spots.append(pick_spots(space, share.part, share.count))
+  }
+
+  spots
+}
+
+data Share { part: Size, count: Size }
+
+// Divides `count` members among as few parts as possible. It fills the roomiest parts until one
+// part can hold the rest, and gives those to the snuggest that can.
+fn share_out(room: [Size], parts: [Size], count: Size) -> List<Share> {
+  proved require parts.all_distinct(part => part) and every part in parts { part < room.size }
+  proved require count <= room_in(room, parts)
+  claim result.sum(share => share.count) == count and result.all_distinct(share => share.part)
+  claim every share in result { parts.has(share.part) and share.count <= room[share.part] }
+
+  var shares = List<Share>(), left = count
+  if left == 0 { return shares }
+
+  roomiest_first = parts.sorted_by(part => -room[part])
+  for at, part in roomiest_first {
+    invariant 0 < left <= room_in(room, roomiest_first[at..])
+    invariant shares.sum(share => share.count) + left == count and shares.size == at
+    invariant every i, share in shares {
+      share.part == roomiest_first[i] and share.count == room[share.part]
+    }
+
+    if room[part] >= left {
+      last = snuggest(room, roomiest_first[at..], left) else never
+      shares.push(Share { part: last, count: left })
+      break
+    }
+
+    shares.push(Share { part, count: room[part] })
+    left -= room[part]
+  }
+
+  shares
+}
