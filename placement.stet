@@ -3,7 +3,7 @@
 
 pub module
 
-import ./core/space { Space }
+import ./core/roster { Roster }
 
 // What's wrong with a call. A call that fails changes nothing.
 pub type Problem =
@@ -28,8 +28,8 @@ Problem is Shown {
 }
 
 // Nested locations, and the groups that hold places in them.
-pub type Tree { levels: List<Text>, space: Space, capacity: Size }
-  claim @space.layout.levels.size == @levels.size + 1
+pub type Tree { levels: List<Text>, roster: Roster, capacity: Size }
+  claim @roster.space.layout.levels.size == @levels.size + 1
 
 // Returns a tree with no places. `levels` names its levels from the widest to the narrowest, as in
 // ["zone", "rack", "host"].
@@ -38,7 +38,7 @@ pub fn Tree.new(levels: [Text]) -> Tree fails Problem {
     if levels[..at].has(name) { fail :duplicate_level(name) }
   }
 
-  Tree { levels, space: Space.new(levels.size), capacity: 0 }
+  Tree { levels, roster: Roster.new(levels.size), capacity: 0 }
 }
 
 // Gives the location at `path` this many free places, and adds it and the locations around it if
@@ -52,17 +52,16 @@ pub fn Tree.add(edit self, path: [Text], places: Int) fails Problem {
   if places > Size.largest() - @capacity { fail :too_many_places }
 
   // Adding to its places would count them twice if a location was listed twice by mistake.
-  if @space.layout.find(path) is some(known) and @space.places[known].capacity > 0 {
+  if @roster.space.layout.find(path) is some(known) and @roster.space.places[known].capacity > 0 {
     fail :already_has_places(path)
   }
 
-  id = @space.find_or_add(path)
-  @space.furnish(id, places)
+  @roster.add_location(path, places)
   @capacity += places
 }
 
 // Returns how many places are free in the branch at `path`. The empty path is the whole tree.
 pub fn Tree.room(self, path: [Text]) -> Size fails Problem {
-  id = @space.layout.find(path) else fail :unknown_location(path)
-  @space.room[id]
+  id = @roster.space.layout.find(path) else fail :unknown_location(path)
+  @roster.space.room[id]
 }

@@ -91,6 +91,7 @@ pub fn pick_spots(space: Space, branch: Size, count: Size) -> List<Spot> {
       inside_one_part(space.layout, id, branch)
     }
 
+    // allow(deep-input): each call goes one level down the tree
     spots.append(pick_spots(space, share.part, share.count))
   }
 

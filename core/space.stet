@@ -30,6 +30,11 @@ pub spec fn Space.is_held(self, spot: Spot) -> Bool {
   spot.location < @places.size and @places[spot.location].is_held(spot.number)
 }
 
+// How many of the spots are in a branch.
+pub spec fn share_in(layout: Layout, spots: [Spot], branch: Size) -> Int {
+  spots.count(spot => layout.is_inside(spot.location, branch))
+}
+
 pub fn Space.new(max_depth: Size) -> Space {
   claim result.layout.levels.size == max_depth + 1
   claim every spot: Spot { not result.is_held(spot) }
@@ -80,6 +85,47 @@ pub fn Space.furnish(edit self, id: Size, capacity: Size) {
 
   @places[id] = Places.new(capacity)
   change_room(edit @room, @layout, id, capacity)
+}
+
+pub fn Space.hold(edit self, spots: [Spot]) {
+  proved require spots.all_distinct(spot => spot) and every spot in spots { @is_free(spot) }
+  claim identical(@layout, old @layout)
+  claim every spot: Spot {
+    @is_held(spot) == ((old self).is_held(spot) or spots.has(spot))
+  }
+
+  for at, spot in spots {
+    invariant every later in at..spots.size { @is_free(spots[later]) }
+    invariant every other: Spot {
+      @is_held(other) == ((old self).is_held(other) or spots[..at].has(other))
+    }
+
+    @places[spot.location].hold(spot.number)
+    change_room(edit @room, @layout, spot.location, -1)
+  }
+}
+
+pub fn Space.vacate(edit self, spots: [Spot]) {
+  proved require spots.all_distinct(spot => spot) and every spot in spots { @is_held(spot) }
+  claim identical(@layout, old @layout)
+  claim every spot: Spot {
+    @is_held(spot) == ((old self).is_held(spot) and not spots.has(spot))
+  }
+
+  claim every branch, was in old @room { @room[branch] == was + share_in(@layout, spots, branch) }
+
+  for at, spot in spots {
+    invariant every other: Spot {
+      @is_held(other) == ((old self).is_held(other) and not spots[..at].has(other))
+    }
+
+    invariant every branch, was in old @room {
+      @room[branch] == was + share_in(@layout, spots[..at], branch)
+    }
+
+    @places[spot.location].vacate(spot.number)
+    change_room(edit @room, @layout, spot.location, 1)
+  }
 }
 
 // Records that the location `id` has gained or lost free places, in each branch that has it inside.

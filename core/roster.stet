@@ -1,0 +1,76 @@
+// Which group holds which places.
+
+import ./space { Space, Spot, share_in }
+
+pub data Tenant { name: Text, priority: Int, spots: List<Spot> }
+
+pub type Roster { pub readonly space: Space, pub readonly tenants: Map<Text, Tenant> }
+  // No place is given twice, within a group or to two groups.
+  claim every _, tenant in @tenants { tenant.spots.all_distinct(spot => spot) }
+  claim every name, tenant in @tenants {
+    every other_name, other in @tenants {
+      name == other_name or every spot in tenant.spots { not other.spots.has(spot) }
+    }
+  }
+  // A place is taken exactly when some group has it.
+  claim every _, tenant in @tenants {
+    every spot in tenant.spots { @space.is_held(spot) }
+  }
+  claim every spot: Spot {
+    if @space.is_held(spot) {
+      any _, tenant in @tenants { tenant.spots.has(spot) }
+    }
+  }
+  claim every name, tenant in @tenants { tenant.name == name }
+
+pub fn Roster.new(max_depth: Size) -> Roster {
+  claim result.space.layout.levels.size == max_depth + 1 and result.tenants.is_empty()
+
+  Roster { space: Space.new(max_depth), tenants: Map() }
+}
+
+// Gives places to a location that has none yet, and adds it if it's new.
+pub fn Roster.add_location(edit self, path: [Text], capacity: Size) {
+  proved require path.size < @space.layout.levels.size
+  proved require every id, location in @space.layout.locations {
+    location.path != path or @space.places[id].capacity == 0
+  }
+
+  claim identical(@tenants, old @tenants)
+  claim @space.layout.levels.size == old @space.layout.levels.size
+
+  id = @space.find_or_add(path)
+  @space.furnish(id, capacity)
+}
+
+pub fn Roster.admit(edit self, name: Str, priority: Int, take spots: List<Spot>) {
+  proved require not @tenants.has(name)
+  proved require spots.all_distinct(spot => spot) and every spot in spots { @space.is_free(spot) }
+  claim @tenants.get(name) is some(tenant)
+    and tenant.priority == priority
+    and tenant.spots == old spots
+  claim every other: Text {
+    other == name or @tenants.get(other) == (old @tenants).get(other)
+  }
+
+  claim identical(@space.layout, old @space.layout)
+
+  @space.hold(spots)
+  @tenants[name] = Tenant { name, priority, spots }
+}
+
+pub fn Roster.release(edit self, name: Str) {
+  proved require @tenants.has(name)
+  claim not @tenants.has(name)
+  claim every other: Text {
+    other == name or @tenants.get(other) == (old @tenants).get(other)
+  }
+
+  claim identical(@space.layout, old @space.layout)
+  claim every branch, was in old @space.room {
+    @space.room[branch] == was + share_in(@space.layout, (old @tenants)[name].spots, branch)
+  }
+
+  tenant = @tenants.swap_remove(name) else never
+  @space.vacate(tenant.spots)
+}
