@@ -3,26 +3,57 @@
 
 pub module
 
+import ./core/fit { is_tightest, pick_spots, tightest_branch }
+import ./core/layout { Layout }
 import ./core/roster { Roster }
+import ./core/space { Spot, share_in }
+
+pub data Request {
+  name: Text,     // No other group in the tree can have this name.
+  size: Int,      // How many members the group has. Each needs one place.
+  priority: Int,  // A higher number is more important.
+  spread: Spread,
+}
+
+// The widest that a group may be spread: over one branch of the named level, or the whole tree.
+pub type Spread = within(Text) | anywhere
+
+// A location's places are numbered from 0.
+pub data Place { location: List<Text>, number: Int }
+
+pub data Placement {
+  branch: List<Text>,   // The path of the narrowest branch that has all the places.
+  places: List<Place>,  // One for each member. Those in one branch are next to each other.
+}
+
+pub type Outcome = placed(Placement) | no_room
 
 // What's wrong with a call. A call that fails changes nothing.
 pub type Problem =
   | duplicate_level(Text)
+  | unknown_level(Text)
   | path_too_long(List<Text>)
   | unknown_location(List<Text>)
   | already_has_places(List<Text>)
   | negative_places(Int)
   | too_many_places
+  | no_members(Text)
+  | duplicate_group(Text)
+  | unknown_group(Text)
 
 Problem is Shown {
   fn text(self) -> Text {
     match self {
       :duplicate_level(name) => "two levels are called {name}"
+      :unknown_level(name) => "there's no level called {name}"
       :path_too_long(path) => "the path {path} has more names than the tree has levels"
       :unknown_location(path) => "there's no location at {path}"
       :already_has_places(path) => "the location at {path} already has its places"
       :negative_places(count) => "a location can't have {count} places"
       :too_many_places => "a tree can't count more than 2^56 places"
+      :no_members(name) => "the group {name} needs at least one member"
+      :duplicate_group(name) => "a group called {name} is already placed"
+      :unknown_group(name) => "no group called {name} is placed"
     }
   }
 }
@@ -64,4 +95,105 @@ pub fn Tree.add(edit self, path: [Text], places: Int) fails Problem {
 pub fn Tree.room(self, path: [Text]) -> Size fails Problem {
   id = @roster.space.layout.find(path) else fail :unknown_location(path)
   @roster.space.room[id]
+}
+
+// Gives the group a place for each member, in the snuggest branch on the narrowest level that can
+// hold them all. Any other outcome changes nothing.
+pub fn Tree.place(edit self, request: Request) -> Outcome fails Problem {
+  spec was = old @roster
+  spec widest = widest_depth(old @levels, request.spread)
+
+  claim fails == (request.size < 1 or was.tenants.has(request.name) or widest is none)
+
+  // A group is placed whole or nothing changes, and no other group is touched.
+  claim if succeeds and result is :placed(placement) {
+    placement.places.size == request.size
+      and @roster.tenants.get(request.name) is some(tenant)
+      and tenant.priority == request.priority
+      and are_places_at(@roster.space.layout, placement.places, tenant.spots)
+  } else {
+    identical(self, old self)
+  }
+
+  claim every other: Text {
+    other == request.name or @roster.tenants.get(other) == was.tenants.get(other)
+  }
+
+  // Its places are all in one branch, which is within its spread and is the tightest with room.
+  claim if succeeds and result is :placed(placement) {
+    widest is some(depth)
+      and placement.branch.size >= depth
+      and (every place in placement.places { placement.branch.is_prefix_of(place.location) })
+      and was.space.layout.find(placement.branch) is some(branch)
+      and is_tightest(was.space, branch, request.size)
+  }
+
+  // A group that fits in the free places is always placed.
+  claim if succeeds and result is not :placed(_) and widest is some(depth) {
+    every branch, room in was.space.room {
+      was.space.layout.depth(branch) < depth or room < request.size
+    }
+  }
+
+  if request.size < 1 { fail :no_members(request.name) }
+  if @roster.tenants.has(request.name) { fail :duplicate_group(request.name) }
+  depth = match request.spread {
+    :anywhere => 0
+    :within(level) => 1 + (@levels.find(level) else fail :unknown_level(level))
+  }
+
+  branch = tightest_branch(@roster.space, request.size, depth) else return :no_room
+  spots = pick_spots(@roster.space, branch, request.size)
+  placement = Placement {
+    branch: @roster.space.layout.locations[branch].path,
+    places: places_at(@roster.space.layout, spots),
+  }
+
+  @roster.admit(request.name, request.priority, spots)
+  :placed(placement)
+}
+
+// Takes a group out of the tree, and frees its places.
+pub fn Tree.release(edit self, name: Str) fails Problem {
+  spec was = old @roster
+
+  claim fails == not was.tenants.has(name)
+  claim if fails { identical(self, old self) }
+  claim not @roster.tenants.has(name)
+  claim every other: Text {
+    other == name or @roster.tenants.get(other) == was.tenants.get(other)
+  }
+
+  claim if succeeds {
+    every branch, room in was.space.room {
+      @roster.space.room[branch]
+        == room + share_in(was.space.layout, was.tenants[name].spots, branch)
+    }
+  }
+
+  if not @roster.tenants.has(name) { fail :unknown_group(name) }
+  @roster.release(name)
+}
+
+// How many names of their paths all of a group's places must share.
+spec fn widest_depth(levels: [Text], spread: Spread) -> Int? {
+  match spread {
+    :anywhere => 0
+    :within(level) => 1 + try levels.find(level)
+  }
+}
+
+spec fn are_places_at(layout: Layout, places: [Place], spots: [Spot]) -> Bool {
+  places.size == spots.size and every at, spot in spots {
+    layout.locations.get(spot.location) is some(location)
+      and places[at].location == location.path
+      and places[at].number == spot.number
+  }
+}
+
+fn places_at(layout: Layout, spots: [Spot]) -> List<Place> {
+  proved require every spot in spots { spot.location < layout.locations.size }
+  claim are_places_at(layout, result, spots)
+
+  spots.map(spot => Place { location: layout.locations[spot.location].path, number: spot.number })
 }

@@ -15,7 +15,7 @@ pub spec fn is_tightest(space: Space, branch: Size, size: Int) -> Bool {
 }
 
 // Returns the tightest branch that has room for `size`, at depth `widest` or deeper.
-pub fn tightest_branch(space: Space, size: Size, widest: Size) -> Size? {
+pub fn tightest_branch(space: Space, size: Int, widest: Size) -> Size? {
   claim if result is some(branch) {
     is_tightest(space, branch, size) and space.layout.depth(branch) >= widest
   } else {
@@ -32,7 +32,7 @@ pub fn tightest_branch(space: Space, size: Size, widest: Size) -> Size? {
 }
 
 // Of the branches that have room for `size`, returns the first with the least room.
-fn snuggest(room: [Size], branches: [Size], size: Size) -> Size? {
+fn snuggest(room: [Size], branches: [Size], size: Int) -> Size? {
   proved require every branch in branches { branch < room.size }
   claim if result is some(best) { branches.has(best) and room[best] >= size }
   claim every branch in branches {

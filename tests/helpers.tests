@@ -1,0 +1,24 @@
+import placement { Outcome, Place, Request, Spread, Tree }
+
+// Returns a tree of racks and hosts, from paths such as "r1/a" and their numbers of places.
+pub fn racks(locations: [(Text, Int)]) -> Tree {
+  var tree = Tree.new(["rack", "host"])
+  for (path, places) in locations { tree.add(path_of(path), places) }
+  tree
+}
+
+pub fn path_of(text: Str) -> List<Text> { text.split('/').map(name => copy name) }
+
+pub fn group(name: Str, size: Int, priority: Int = 0, spread: Spread = :anywhere) -> Request {
+  Request { name, size, priority, spread }
+}
+
+pub fn shown(places: [Place]) -> Text {
+  places.map(place => "{place.location.join("/")}#{place.number}").join(" ")
+}
+
+// Places a group that has to fit, and returns its places, as in "r1/a#0 r1/a#1".
+pub fn seat(edit tree: Tree, request: Request) -> ignorable Text {
+  :placed(placement) = tree.place(request) else panic("{request.name} wasn't placed")
+  shown(placement.places)
+}

@@ -1,0 +1,63 @@
+import placement { Place, Placement, Tree }
+import ./helpers { group, racks, seat }
+
+test "a group goes in the snuggest host that holds it" {
+  var tree = racks([("r1/a", 8), ("r1/b", 1), ("r2/a", 3)])
+  expect tree.place(group("job", 2)) == :placed(Placement {
+    branch: ["r2", "a"],
+    places: [
+      Place { location: ["r2", "a"], number: 0 },
+      Place { location: ["r2", "a"], number: 1 },
+    ],
+  })
+
+  expect tree.room(["r2"]) == 1 and tree.room([]) == 10
+}
+
+test "a group only spreads as far as it has to" {
+  var tree = racks([("r1/a", 2), ("r1/b", 1), ("r2/a", 2), ("r2/b", 2), ("r3/a", 2)])
+  expect seat(edit tree, group("one rack", 3)) == "r1/a#0 r1/a#1 r1/b#0"
+  expect seat(edit tree, group("two racks", 5)) == "r2/a#0 r2/a#1 r2/b#0 r2/b#1 r3/a#0"
+}
+
+test "a group that doesn't fit within its spread gets nothing" {
+  var tree = racks([("r1/a", 2), ("r1/b", 2), ("r2/a", 2)])
+  expect tree.place(group("job", 3, spread: :within("host"))) == :no_room
+  expect tree.place(group("job", 5, spread: :within("rack"))) == :no_room
+  expect tree.place(group("job", each(7, Int.max_value()))) == :no_room
+  expect tree.room([]) == 6
+}
+
+test "places that are in no host don't serve a group that needs one" {
+  var tree = racks([("r1", 4), ("r1/a", 1)])
+  expect tree.place(group("job", 2, spread: :within("host"))) == :no_room
+  expect seat(edit tree, group("job", 2, spread: :within("rack"))) == "r1#0 r1#1"
+}
+
+test "a released group's places and name can be used again" {
+  var tree = racks([("r1/a", 4)])
+  seat(edit tree, group("first", 2))
+  seat(edit tree, group("second", 1))
+  tree.release("first")
+
+  expect tree.release("first") fails :unknown_group("first")
+  expect seat(edit tree, group("first", 3)) == "r1/a#0 r1/a#1 r1/a#3"
+}
+
+test "a bad request is refused" {
+  var tree = racks([("r1/a", 4)])
+  seat(edit tree, group("job", 1))
+
+  expect tree.place(group("job", 1)) fails :duplicate_group("job")
+  expect tree.place(group("empty", each(0, -1, Int.min_value()))) fails :no_members("empty")
+  expect tree.place(group("lost", 1, spread: :within("row"))) fails :unknown_level("row")
+  expect tree.room([]) == 3
+}
+
+test "a tree needs neither places nor levels" {
+  var tree = Tree.new([])
+  expect tree.place(group("job", 1)) == :no_room
+
+  tree.add([], 2)
+  expect seat(edit tree, group("job", 2)) == "#0 #1"
+}
