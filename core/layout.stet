@@ -76,6 +76,16 @@ pub fn Layout.find(self, path: [Text]) -> Size? {
   try @ids.get(path)
 }
 
+// Returns the branch at `depth` that a location is in, or none if its path is shorter than that.
+pub fn Layout.branch_at(self, id: Size, depth: Size) -> Size? {
+  claim if result is some(branch) { branch < @locations.size }
+  claim every branch in 0..@locations.size {
+    (result == branch) == (@depth(branch) == depth and @is_inside(id, branch))
+  }
+
+  try @locations[id].lineage.get(depth)
+}
+
 // Adds a location directly inside `parent`, and returns its id.
 pub fn Layout.add_part(edit self, parent: Size, name: Str) -> Size {
   proved require parent < @locations.size and @locations[parent].path.size + 1 < @levels.size

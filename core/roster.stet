@@ -2,9 +2,18 @@
 
 import ./space { Space, Spot, share_in }
 
-pub data Tenant { name: Text, priority: Int, spots: List<Spot> }
+pub data Tenant {
+  name: Text,
+  priority: Int,
+  arrival: Int,  // How many groups were admitted before this one.
+  spots: List<Spot>,
+}
 
-pub type Roster { pub readonly space: Space, pub readonly tenants: Map<Text, Tenant> }
+pub type Roster {
+  pub readonly space: Space,
+  pub readonly tenants: Map<Text, Tenant>,
+  arrivals: Int,
+}
   // No place is given twice, within a group or to two groups.
   claim every _, tenant in @tenants { tenant.spots.all_distinct(spot => spot) }
   claim every name, tenant in @tenants {
@@ -26,7 +35,7 @@ pub type Roster { pub readonly space: Space, pub readonly tenants: Map<Text, Ten
 pub fn Roster.new(max_depth: Size) -> Roster {
   claim result.space.layout.levels.size == max_depth + 1 and result.tenants.is_empty()
 
-  Roster { space: Space.new(max_depth), tenants: Map() }
+  Roster { space: Space.new(max_depth), tenants: Map(), arrivals: 0 }
 }
 
 // Gives places to a location that has none yet, and adds it if it's new.
@@ -56,7 +65,8 @@ pub fn Roster.admit(edit self, name: Str, priority: Int, take spots: List<Spot>)
   claim identical(@space.layout, old @space.layout)
 
   @space.hold(spots)
-  @tenants[name] = Tenant { name, priority, spots }
+  @tenants[name] = Tenant { name, priority, arrival: @arrivals, spots }
+  @arrivals += 1
 }
 
 pub fn Roster.release(edit self, name: Str) {

@@ -1,0 +1,115 @@
+// Works out which of some groups can stay, and still leave room for a new one.
+
+import ./layout { Layout }
+import ./roster { Tenant }
+import ./space { Space, Spot, share_in }
+
+// The room that a branch would have if these tenants left.
+pub spec fn room_without(space: Space, leaving: [Tenant], branch: Size) -> Int {
+  (space.room.get(branch) else 0)
+    + leaving.sum(tenant => share_in(space.layout, tenant.spots, branch))
+}
+
+// If these tenants left, some branch at `depth` would have room for `size`.
+pub spec fn makes_room(space: Space, leaving: [Tenant], size: Int, depth: Int) -> Bool {
+  any branch in 0..space.room.size {
+    space.layout.depth(branch) == depth and room_without(space, leaving, branch) >= size
+  }
+}
+
+// Returns the suspects that have to leave. It gives each a chance to stay, in their order.
+pub fn spare_the_rest(space: Space, suspects: [Tenant], size: Int, depth: Size) -> List<Tenant> {
+  proved require size > 0 and makes_room(space, suspects, size, depth)
+  proved require suspects.all_distinct(tenant => tenant.name)
+  claim result.all_distinct(tenant => tenant.name)
+    and every tenant in result { suspects.has(tenant) }
+  claim makes_room(space, result, size, depth)
+  claim every at in 0..result.size { not makes_room(space, result.without(at), size, depth) }
+
+  var trial = Trial.new(space, suspects, size, depth), leaving = List<Tenant>()
+  for at, suspect in suspects {
+    invariant trial.size == size and trial.depth == depth and trial.roomy > 0
+    invariant trial.shows(space, leaving + suspects[at..])
+    invariant leaving.all_distinct(tenant => tenant.name)
+    invariant every tenant in leaving { suspects[..at].has(tenant) }
+    invariant every tenant in leaving { trial.needs(space.layout, tenant) }
+
+    trial.change(space.layout, suspect.spots, -1)
+    if trial.roomy == 0 {
+      prove every room in trial.room { room < size }
+      trial.change(space.layout, suspect.spots, 1)
+      prove trial.needs(space.layout, suspect)
+      leaving.push(suspect)
+    }
+  }
+
+  leaving
+}
+
+// The room that each branch at one depth would have if some tenants left. It covers the whole
+// level, since a group that leaves one branch may make room in another that it's spread over.
+pub type Trial {
+  pub readonly size: Int,
+  pub readonly depth: Size,
+  pub readonly room: List<Int>,  // By a branch's id. It's 0 for those at other depths.
+  roomy: Int,
+}
+  claim @roomy == @room.count(room => room >= @size)
+
+pub spec fn Trial.shows(self, space: Space, leaving: [Tenant]) -> Bool {
+  @room.size == space.room.size and every branch, room in @room {
+    room
+      == if space.layout.depth(branch) == @depth { room_without(space, leaving, branch) } else { 0 }
+  }
+}
+
+// No branch would have enough room if this tenant stayed.
+spec fn Trial.needs(self, layout: Layout, tenant: Tenant) -> Bool {
+  every branch, room in @room {
+    layout.depth(branch) != @depth or room - share_in(layout, tenant.spots, branch) < @size
+  }
+}
+
+pub fn Trial.new(space: Space, leaving: [Tenant], size: Int, depth: Size) -> Trial {
+  claim result.size == size and result.depth == depth and result.shows(space, leaving)
+
+  room = List.filled_by(space.room.size, branch => {
+    if space.layout.locations[branch].path.size == depth { Int(space.room[branch]) } else { 0 }
+  })
+
+  var trial = Trial { size, depth, room, roomy: room.count(each => each >= size) }
+  for at, tenant in leaving {
+    invariant trial.size == size and trial.depth == depth and trial.shows(space, leaving[..at])
+
+    trial.change(space.layout, tenant.spots, 1)
+  }
+
+  trial
+}
+
+// Counts the spots as free if `change` is 1, or as taken again if it's -1.
+fn Trial.change(edit self, layout: Layout, spots: [Spot], change: Int) {
+  proved require @room.size == layout.locations.size and (change == 1 or change == -1)
+  claim @size == old @size and @depth == old @depth and @room.size == old @room.size
+  claim every branch, was in old @room {
+    @room[branch]
+      == was
+        + if layout.depth(branch) == @depth { change * share_in(layout, spots, branch) } else { 0 }
+  }
+
+  for at, spot in spots {
+    invariant every branch, was in old @room {
+      @room[branch]
+        == was
+          + if layout.depth(branch) == @depth {
+            change * share_in(layout, spots[..at], branch)
+          } else {
+            0
+          }
+    }
+
+    branch = layout.branch_at(spot.location, @depth) else continue
+    @roomy += Int(@room[branch] + change >= @size) - Int(@room[branch] >= @size)
+    @room[branch] += change
+  }
+}
