@@ -3,10 +3,12 @@
 
 pub module
 
+import ./core/displace { lesser_tenants, who_must_leave }
 import ./core/fit { is_tightest, pick_spots, tightest_branch }
 import ./core/layout { Layout }
-import ./core/roster { Roster }
+import ./core/roster { Roster, Tenant }
 import ./core/space { Spot, share_in }
+import ./core/spare { makes_room }
 
 pub data Request {
   name: Text,     // No other group in the tree can have this name.
@@ -26,7 +28,13 @@ pub data Placement {
   places: List<Place>,  // One for each member. Those in one branch are next to each other.
 }
 
-pub type Outcome = placed(Placement) | no_room
+pub type Outcome =
+  | placed(Placement)
+  // The group would fit if all these groups left, and not if any of them stayed. Each has a lower
+  // priority. To act on it, release them and place the group again.
+  | would_displace(List<Text>)
+  // The group wouldn't fit within its spread even if every group of a lower priority left.
+  | no_room
 
 // What's wrong with a call. A call that fails changes nothing.
 pub type Problem =
@@ -135,6 +143,23 @@ pub fn Tree.place(edit self, request: Request) -> Outcome fails Problem {
     }
   }
 
+  // A proposal names only lower priorities, each once. It makes room, and none could be spared.
+  claim if succeeds and result is :would_displace(names) and widest is some(depth) {
+    names.all_distinct(name => name)
+      and (every name in names {
+        was.tenants.get(name) is some(tenant) and tenant.priority < request.priority
+      })
+      and makes_room(was.space, tenants_named(was, names), request.size, depth)
+      and every at in 0..tenants_named(was, names).size {
+        not makes_room(was.space, tenants_named(was, names).without(at), request.size, depth)
+      }
+  }
+
+  // There's only no room if displacing every lower priority wouldn't make any.
+  claim if succeeds and result is :no_room and widest is some(depth) {
+    not makes_room(was.space, lesser_tenants(was, request.priority), request.size, depth)
+  }
+
   if request.size < 1 { fail :no_members(request.name) }
   if @roster.tenants.has(request.name) { fail :duplicate_group(request.name) }
   depth = match request.spread {
@@ -142,7 +167,13 @@ pub fn Tree.place(edit self, request: Request) -> Outcome fails Problem {
     :within(level) => 1 + (@levels.find(level) else fail :unknown_level(level))
   }
 
-  branch = tightest_branch(@roster.space, request.size, depth) else return :no_room
+  branch = tightest_branch(@roster.space, request.size, depth) else {
+    leaving = who_must_leave(@roster, request.priority, request.size, depth) else return :no_room
+    names = leaving.map(tenant => tenant.name)
+    prove tenants_named(was, names) == leaving
+    return :would_displace(names)
+  }
+
   spots = pick_spots(@roster.space, branch, request.size)
   placement = Placement {
     branch: @roster.space.layout.locations[branch].path,
@@ -181,6 +212,12 @@ spec fn widest_depth(levels: [Text], spread: Spread) -> Int? {
     :anywhere => 0
     :within(level) => 1 + try levels.find(level)
   }
+}
+
+spec fn tenants_named(roster: Roster, names: [Text]) -> [Tenant] {
+  require every name in names { roster.tenants.has(name) }
+
+  names.map(name => roster.tenants[name])
 }
 
 spec fn are_places_at(layout: Layout, places: [Place], spots: [Spot]) -> Bool {

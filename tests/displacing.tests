@@ -1,0 +1,78 @@
+import placement { Tree }
+import ./helpers { group, racks, seat }
+
+// Fills hosts in order, each with groups that are given by name, size and priority.
+fn full_hosts(hosts: [List<(Text, Int, Int)>]) -> Tree {
+  var tree = racks([])
+  for at, groups in hosts {
+    tree.add(["r1", "h{at}"], groups.sum(((_, size, _)) => size))
+    for (name, size, priority) in groups { seat(edit tree, group(name, size, priority)) }
+  }
+
+  tree
+}
+
+fn leavers(edit tree: Tree, size: Int) -> List<Text> {
+  :would_displace(names) = tree.place(group("new", size, 9, :within("host"))) else return []
+  names
+}
+
+test "a proposal changes nothing, and the group fits once it's followed" {
+  var tree = full_hosts([[("low", 2, 1), ("high", 2, 7)]])
+  request = group("new", 2, priority: 5)
+  expect tree.place(request) == :would_displace(["low"])
+  expect tree.place(request) == :would_displace(["low"])
+  expect tree.room([]) == 0
+
+  tree.release("low")
+  expect seat(edit tree, request) == "r1/h0#0 r1/h0#1"
+}
+
+test "an equal or higher priority is never displaced" {
+  var tree = full_hosts([[("low", 1, 4), ("equal", 1, 5), ("high", 1, 6)]])
+  expect tree.place(group("new", 2, priority: 5)) == :no_room
+}
+
+test "priorities can be any Int" {
+  var tree = full_hosts([[("least", 1, Int.min_value()), ("next", 1, Int.min_value() + 1)]])
+  expect tree.place(group("new", 1, Int.max_value())) == :would_displace(["least"])
+  expect tree.place(group("new", 1, Int.min_value())) == :no_room
+  expect tree.place(group("new", Int.max_value(), Int.max_value())) == :no_room
+}
+
+test "nobody is displaced just to get a tighter branch" {
+  var tree = racks([("r1/a", 3), ("r1/b", 1)])
+  seat(edit tree, group("low", 2))
+  expect tree.place(group("new", 2, 9, :within("host"))) == :would_displace(["low"])
+  expect seat(edit tree, group("new", 2, 9, :within("rack"))) == "r1/a#2 r1/b#0"
+}
+
+test "several unimportant groups leave before one that's more important" {
+  var tree =
+    full_hosts([[("medium", 2, 3)], [("a", 1, 2), ("b", 5, 1)], [("c", 1, 0), ("d", 1, 0)]])
+  expect leavers(edit tree, 2) == ["c", "d"]
+}
+
+test "at one priority, the branch that loses the fewest members is cleared" {
+  var tree = full_hosts([[("large", 5, 1)], [("a", 1, 1), ("b", 1, 1)]])
+  expect leavers(edit tree, 2) == ["a", "b"]
+}
+
+test "then the one that loses the fewest groups, and then the first" {
+  var tree = full_hosts([[("a", 1, 1), ("b", 1, 1)], [("pair", 2, 1)], [("other pair", 2, 1)]])
+  expect leavers(edit tree, 2) == ["pair"]
+}
+
+test "a group's members in other branches count as lost" {
+  var tree = racks([("r1/a", 2), ("r1/b", 2)])
+  seat(edit tree, group("wide", 4))
+  tree.add(["r2", "a"], 3)
+  seat(edit tree, group("narrow", 3))
+  expect leavers(edit tree, 2) == ["narrow"]
+}
+
+test "in a branch, a smaller group leaves before a larger, and a newer before an older" {
+  var tree = full_hosts([[("gone", 1, 1), ("older", 1, 1), ("newer", 1, 1), ("large", 2, 1)]])
+  tree.release("gone")
+  expect leavers(edit tree, 2) == ["newer"]
+}
