@@ -3,20 +3,28 @@
 pub type Places {
   pub readonly capacity: Size,
   pub readonly free: Size,
-  // This only grows as places are taken, so a large capacity costs nothing until it's used.
-  is_taken: List<Bool>,
+  taken: Set<Size>,   // Free places aren't stored, so a large capacity costs nothing.
+  search_from: Size,  // Every place below this one is taken.
 }
-  claim @is_taken.size <= @capacity
-  claim @free == @capacity - @is_taken.count(is_taken => is_taken)
+  claim every number in @taken { number < @capacity }
+  claim @free == count_free(@taken, @capacity)
+  claim @search_from <= @capacity and every number in 0..@search_from { @taken.has(number) }
+
+// How many of the numbers below `end` aren't taken.
+spec fn count_free(taken: Set<Size>, end: Size) -> Int {
+  claim 0 <= result <= end
+
+  if end == 0 { 0 } else { count_free(taken, end - 1) + Int(not taken.has(end - 1)) }
+}
 
 pub fn Places.new(capacity: Size) -> Places {
   claim result.capacity == capacity and result.free == capacity
   claim every number: Size { not result.is_held(number) }
 
-  Places { capacity, free: capacity, is_taken: [] }
+  Places { capacity, free: capacity, taken: Set(), search_from: 0 }
 }
 
-pub fn Places.is_held(self, number: Size) -> Bool { number < @is_taken.size and @is_taken[number] }
+pub fn Places.is_held(self, number: Size) -> Bool { @taken.has(number) }
 
 pub fn Places.is_free(self, number: Size) -> Bool { number < @capacity and not @is_held(number) }
 
@@ -26,9 +34,9 @@ pub fn Places.first_free(self, count: Size) -> List<Size> {
   claim result.size == count and result.all_distinct(number => number)
   claim every number in result { @is_free(number) }
 
-  var numbers = List<Size>(), next: Size = 0
+  var numbers = List<Size>(), next = @search_from
   while numbers.size < count {
-    invariant numbers.size == next - @is_taken[..min(next, @is_taken.size)].count(taken => taken)
+    invariant next <= @capacity and numbers.size == count_free(@taken, next)
     invariant numbers.size <= count and numbers.all_distinct(number => number)
     invariant every number in numbers { number < next and @is_free(number) }
     decreases @capacity - next
@@ -47,9 +55,14 @@ pub fn Places.hold(edit self, number: Size) {
     @is_held(other) == (other == number or (old self).is_held(other))
   }
 
-  @is_taken.grow_to(number + 1, false)
-  @is_taken[number] = true
+  @taken.add(number)
+  proof one_more_taken(old @taken, @taken, number, @capacity)
   @free -= 1
+  while @taken.has(@search_from) {
+    decreases @capacity - @search_from
+
+    @search_from += 1
+  }
 }
 
 pub fn Places.vacate(edit self, number: Size) {
@@ -59,6 +72,14 @@ pub fn Places.vacate(edit self, number: Size) {
     @is_held(other) == (other != number and (old self).is_held(other))
   }
 
-  @is_taken[number] = false
+  _ = @taken.swap_remove(number)
+  proof one_more_taken(@taken, old @taken, number, @capacity)
   @free += 1
+  @search_from = min(@search_from, number)
+}
+
+proof fn one_more_taken(fewer: Set<Size>, more: Set<Size>, number: Size, end: Size) {
+  require not fewer.has(number)
+  require every other: Size { more.has(other) == (other == number or fewer.has(other)) }
+  claim count_free(more, end) == count_free(fewer, end) - Int(number < end)
 }

@@ -11,5 +11,6 @@ test "the lowest free numbers are offered first" {
 test "a huge capacity needs no memory" {
   var places = Places.new(Size.largest())
   places.hold(0)
-  expect places.free == Size.largest() - 1 and places.first_free(2) == [1, 2]
+  places.hold(Size.largest() - 1)
+  expect places.free == Size.largest() - 2 and places.first_free(2) == [1, 2]
 }
