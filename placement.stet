@@ -7,7 +7,7 @@ import ./core/displace { lesser_tenants, who_must_leave }
 import ./core/fit { is_tightest, pick_spots, tightest_branch }
 import ./core/layout { Layout }
 import ./core/roster { Roster, Tenant }
-import ./core/space { Spot, share_in }
+import ./core/space { Space, Spot, share_in }
 import ./core/spare { makes_room }
 
 pub data Request {
@@ -27,6 +27,9 @@ pub data Placement {
   branch: List<Text>,   // The path of the narrowest branch that has all the places.
   places: List<Place>,  // One for each member. Those in one branch are next to each other.
 }
+
+// A group that holds places.
+pub data Group { name: Text, priority: Int, places: List<Place> }
 
 pub type Outcome =
   | placed(Placement)
@@ -48,6 +51,8 @@ pub type Problem =
   | no_members(Text)
   | duplicate_group(Text)
   | unknown_group(Text)
+  | unknown_place(Place)
+  | place_taken(Place)
 
 Problem is Shown {
   fn text(self) -> Text {
@@ -62,6 +67,8 @@ Problem is Shown {
       :no_members(name) => "the group {name} needs at least one member"
       :duplicate_group(name) => "a group called {name} is already placed"
       :unknown_group(name) => "no group called {name} is placed"
+      :unknown_place(place) => "there's no place {place.number} at {place.location}"
+      :place_taken(place) => "place {place.number} at {place.location} is taken"
     }
   }
 }
@@ -206,6 +213,52 @@ pub fn Tree.release(edit self, name: Str) fails Problem {
   @roster.release(name)
 }
 
+// Returns the group that has this name, if it's placed.
+pub fn Tree.group(self, name: Str) -> Group? {
+  claim (result is not none) == @roster.tenants.has(name)
+  claim if result is some(group) {
+    describes(@roster.space.layout, group, @roster.tenants[name])
+  }
+
+  @describe(try @roster.tenants.get(name))
+}
+
+// Returns every group, oldest first.
+pub fn Tree.groups(self) -> List<Group> {
+  var tenants = @roster.tenants.values()
+  tenants.sort_by_int(tenant => tenant.arrival)
+  tenants.map(tenant => @describe(tenant))
+}
+
+// Gives a group exactly the places that it lists, however they're spread. Use it for groups that
+// are already running, as when you restart or build a new tree because some locations have gone.
+pub fn Tree.restore(edit self, group: Group) fails Problem {
+  claim if succeeds {
+    not (old @roster).tenants.has(group.name)
+      and @roster.tenants.get(group.name) is some(tenant)
+      and describes(@roster.space.layout, group, tenant)
+  } else {
+    identical(self, old self)
+  }
+
+  claim every other: Text {
+    other == group.name or @roster.tenants.get(other) == (old @roster).tenants.get(other)
+  }
+
+  if group.places.is_empty() { fail :no_members(group.name) }
+  if @roster.tenants.has(group.name) { fail :duplicate_group(group.name) }
+  spots = free_spots_at(@roster.space, group.places)
+  @roster.admit(group.name, group.priority, spots)
+}
+
+fn Tree.describe(self, tenant: Tenant) -> Group {
+  proved require every spot in tenant.spots { @roster.space.is_held(spot) }
+  claim describes(@roster.space.layout, result, tenant)
+
+  places = places_at(@roster.space.layout, tenant.spots)
+  Group { name: tenant.name, priority: tenant.priority, places }
+}
+
 // How many names of their paths all of a group's places must share.
 spec fn widest_depth(levels: [Text], spread: Spread) -> Int? {
   match spread {
@@ -218,6 +271,12 @@ spec fn tenants_named(roster: Roster, names: [Text]) -> [Tenant] {
   require every name in names { roster.tenants.has(name) }
 
   names.map(name => roster.tenants[name])
+}
+
+spec fn describes(layout: Layout, group: Group, tenant: Tenant) -> Bool {
+  group.name == tenant.name
+    and group.priority == tenant.priority
+    and are_places_at(layout, group.places, tenant.spots)
 }
 
 spec fn are_places_at(layout: Layout, places: [Place], spots: [Spot]) -> Bool {
@@ -233,4 +292,28 @@ fn places_at(layout: Layout, spots: [Spot]) -> List<Place> {
   claim are_places_at(layout, result, spots)
 
   spots.map(spot => Place { location: layout.locations[spot.location].path, number: spot.number })
+}
+
+fn free_spots_at(space: Space, places: [Place]) -> List<Spot> fails Problem {
+  claim if succeeds {
+    are_places_at(space.layout, places, result)
+      and result.all_distinct(spot => spot)
+      and every spot in result { space.is_free(spot) }
+  }
+
+  var spots = List<Spot>(), seen = Set<Spot>()
+  for at, place in places {
+    invariant are_places_at(space.layout, places[..at], spots) and spots.all_distinct(spot => spot)
+    invariant every spot in spots { space.is_free(spot) and seen.has(spot) }
+
+    location = space.layout.find(place.location) else fail :unknown_place(place)
+    if not 0 <= place.number < space.places[location].capacity { fail :unknown_place(place) }
+
+    spot = Spot { location, number: place.number }
+    if space.places[location].is_held(spot.number) or seen.has(spot) { fail :place_taken(place) }
+    seen.add(spot)
+    spots.push(spot)
+  }
+
+  spots
 }

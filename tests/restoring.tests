@@ -1,0 +1,54 @@
+import placement { Group, Place }
+import ./helpers { group, path_of, racks, seat }
+
+fn at(path: Str, number: Int) -> Place { Place { location: path_of(path), number } }
+
+test "groups can be looked up, and are listed oldest first" {
+  var tree = racks([("r1/a", 4)])
+  for name in ["c", "b", "d", "a"] { seat(edit tree, group(name, 1, priority: 3)) }
+  tree.release("c")
+
+  expect tree.group("b") == Group { name: "b", priority: 3, places: [at("r1/a", 1)] }
+  expect tree.group("c") is none
+  expect tree.groups().map(each => each.name) == ["b", "d", "a"]
+}
+
+test "a restored group holds its places until it's displaced" {
+  var tree = racks([("r1/a", 3), ("r2/a", 1)])
+  running = Group { name: "running", priority: 1, places: [at("r2/a", 0), at("r1/a", 1)] }
+  tree.restore(running)
+
+  expect tree.group("running") == running
+  expect tree.place(group("large", 3, priority: 2)) == :would_displace(["running"])
+  expect seat(edit tree, group("small", 2)) == "r1/a#0 r1/a#2"
+}
+
+test "a group with one bad place gets none of them" {
+  var tree = racks([("r1/a", 3)])
+  seat(edit tree, group("first", 1))
+  good = at("r1/a", 1)
+
+  missing = each(at("r1/a", 3), at("r1/a", -1), at("r1", 0), at("r9/a", 0))
+  expect tree.restore(Group {
+    name: "new",
+    priority: 0,
+    places: [good, missing],
+  }) fails :unknown_place(missing)
+
+  taken = each(at("r1/a", 0), good)
+  expect tree.restore(Group { name: "new", priority: 0, places: [good, taken] }) fails :place_taken(
+    taken
+  )
+
+  expect tree.restore(Group { name: "new", priority: 0, places: [] }) fails :no_members("new")
+  expect tree.restore(Group { name: "first", priority: 0, places: [good] }) fails :duplicate_group(
+    "first"
+  )
+  expect tree.room([]) == 2 and tree.groups().size == 1
+}
+
+test "the last place of a huge location can be restored" {
+  var tree = racks([("r1/a", Size.largest())])
+  tree.restore(Group { name: "last", priority: 0, places: [at("r1/a", Size.largest() - 1)] })
+  expect seat(edit tree, group("first", 1)) == "r1/a#0"
+}
