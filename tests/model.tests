@@ -1,0 +1,192 @@
+// Checks a Tree against the spec's words, with a model that's just a list of places and groups.
+
+import placement { Group, Place, Placement, Request, Spread, Tree }
+import random
+
+const levels: List<Text> = ["zone", "rack", "host"]
+
+type Model { places: List<Place> = [], groups: List<Group> = [] }
+
+// The places that would be free if the named groups left.
+fn Model.free(self, leaving: [Text] = []) -> List<Place> {
+  staying = @groups.filter(group => not leaving.has(group.name))
+  @places.filter(place => not staying.any(group => group.places.has(place)))
+}
+
+// How many of the places each branch at `depth` has.
+fn rooms(places: [Place], depth: Int) -> Map<List<Text>, Int> {
+  var counts = Map<List<Text>, Int>()
+  for place in places {
+    if place.location.size >= depth { counts.increment(place.location[..depth]) }
+  }
+
+  counts
+}
+
+fn depth_of(spread: Spread) -> Int {
+  :within(level) = spread else return 0
+  1 + (levels.find(level) else never)
+}
+
+fn Model.fits(self, request: Request, leaving: [Text]) -> Bool {
+  rooms(@free(leaving), depth_of(request.spread)).any((_, room) => room >= request.size)
+}
+
+fn Model.names_below(self, priority: Int) -> List<Text> {
+  @groups.filter(group => group.priority < priority).map(group => group.name)
+}
+
+fn Model.check_placement(self, request: Request, placement: Placement) {
+  free = @free()
+  expect placement.places.size == request.size and Set.of(placement.places).size == request.size
+  for place in placement.places {
+    expect free.has(place) and place.location.starts_with(placement.branch)
+  }
+
+  depth = placement.branch.size
+  expect depth >= depth_of(request.spread)
+  for narrower in depth + 1..=levels.size {
+    expect rooms(free, narrower).all((_, room) => room < request.size)
+  }
+
+  level = rooms(free, depth)
+  expect level.get(placement.branch) == level.values().filter(room => room >= request.size).min()
+}
+
+fn Model.check_proposal(self, request: Request, names: [Text]) {
+  expect not @fits(request, []) and @fits(request, names)
+  expect Set.of(names).size == names.size
+  for name in names {
+    expect @names_below(request.priority).has(name)
+    expect not @fits(request, names.filter(other => other != name))
+  }
+
+  // No proposal could do without the highest priority that this one names.
+  top = @groups.filter(group => names.has(group.name)).map(group => group.priority).max() else never
+  expect not @fits(request, @names_below(top))
+}
+
+type Both { tree: Tree, model: Model = Model {}, requests: Int = 0, proposals: Int = 0 }
+
+fn Both.add(edit self, path: [Text], places: Int) {
+  if @model.places.any(place => place.location == path) {
+    expect @tree.add(path, places) fails :already_has_places(_)
+    return
+  }
+
+  @tree.add(path, places)
+  for number in 0..places { @model.places.push(Place { location: path, number }) }
+}
+
+fn Both.place(edit self, size: Int, priority: Int, depth: Int, follows_proposal: Bool) {
+  @requests += 1
+  spread: Spread = if depth == 0 { :anywhere } else { :within(levels[depth - 1]) }
+  request = Request { name: "group {@requests}", size, priority, spread }
+
+  var outcome = @tree.place(request)
+  if outcome is :would_displace(names) {
+    @proposals += 1
+    @model.check_proposal(request, names)
+    if not follows_proposal { return }
+
+    for name in names { @release(name) }
+    outcome = @tree.place(request)
+    expect outcome is :placed(_)
+  }
+
+  if outcome is :placed(placement) {
+    @model.check_placement(request, placement)
+    @model.groups.push(Group { name: request.name, priority, places: placement.places })
+  } else {
+    expect not @model.fits(request, @model.names_below(priority))
+  }
+}
+
+fn Both.release(edit self, name: Str) {
+  @tree.release(name)
+  @model.groups.retain(group => group.name != name)
+}
+
+// Restores a group to places that may be scattered, taken or repeated.
+fn Both.restore(edit self, picks: [u8], priority: Int) {
+  if picks.is_empty() or @model.places.is_empty() { return }
+
+  @requests += 1
+  places = picks.map(pick => @model.places[pick % @model.places.size])
+  group = Group { name: "group {@requests}", priority, places }
+  free = @model.free()
+  if Set.of(places).size == places.size and places.all(place => free.has(place)) {
+    @tree.restore(group)
+    @model.groups.push(group)
+  } else {
+    expect @tree.restore(group) fails :place_taken(_)
+  }
+}
+
+fn Both.check_state(self) {
+  expect @tree.groups() == @model.groups
+
+  free = @model.free()
+  for depth in 0..=levels.size {
+    counts = rooms(free, depth)
+    for path, _ in rooms(@model.places, depth) {
+      expect @tree.room(path) == (counts.get(path) else 0)
+    }
+  }
+}
+
+// There are few names and priorities, so that steps often meet in one.
+type Name = a | b
+type Priority = Int where 0 <= it <= 3
+type Depth = Int where 0 <= it <= 3
+type Capacity = Int where 0 <= it <= 5
+type Members = Int where 1 <= it <= 9
+
+type Step =
+  | add([Name; 3], Depth, Capacity)
+  | place(Members, Priority, Depth, Bool)
+  | release(u8)
+  | restore(List<u8>, Priority)
+
+test "any steps keep the rules" (hosts: [Capacity; 8], steps: List<Step>) {
+  var both = Both { tree: Tree.new(levels) }
+  for at, places in hosts {
+    both.add([at / 4, at / 2 % 2, at % 2].map(bit => copy Name.all[bit].name), places)
+  }
+
+  for step in steps {
+    match step {
+      :add(names, depth, places) => both.add(names[..depth].map(name => copy name.name), places)
+      :place(size, priority, depth, follows) => both.place(size, priority, depth, follows)
+      :release(pick) => {
+        groups = both.model.groups
+        if not groups.is_empty() { both.release(groups[pick % groups.size].name) }
+      }
+      :restore(picks, priority) => both.restore(picks, priority)
+    }
+
+    both.check_state()
+  }
+}
+
+test "a tree that stays crowded for a long time keeps the rules" {
+  var rng = random.new(each(0..10)), both = Both { tree: Tree.new(levels) }
+  for _ in 0..16 {
+    path = List.filled_by(if rng.below(8) == 0 { 2 } else { 3 }, depth => "{rng.below(2 + depth)}")
+    both.add(path, 1 + rng.below(6))
+  }
+
+  for _ in 0..300 {
+    groups = both.model.groups
+    match rng.below(10) {
+      0 | 1 | 2 => if rng.choice(groups) is some(group) { both.release(group.name) }
+      3 => both.restore(List.filled_by(2, _ => u8(rng.below(256))), rng.below(6))
+      else =>
+        both.place(1 + rng.below(1 + rng.below(14)), rng.below(6), rng.below(4), rng.below(2) == 0)
+    }
+
+    both.check_state()
+  }
+
+  expect both.proposals >= 20
+}
