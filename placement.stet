@@ -8,7 +8,7 @@ import ./core/fit { is_tightest, pick_spots, tightest_branch }
 import ./core/layout { Layout }
 import ./core/roster { Roster, Tenant }
 import ./core/space { Space, Spot, share_in }
-import ./core/spare { makes_room }
+import ./core/spare { makes_room, room_without }
 
 pub data Request {
   name: Text,     // No other group in the tree can have this name.
@@ -198,6 +198,7 @@ pub fn Tree.release(edit self, name: Str) fails Problem {
   claim fails == not was.tenants.has(name)
   claim if fails { identical(self, old self) }
   claim not @roster.tenants.has(name)
+  claim @levels == old @levels and identical(@roster.space.layout, was.space.layout)
   claim every other: Text {
     other == name or @roster.tenants.get(other) == was.tenants.get(other)
   }
@@ -257,6 +258,20 @@ fn Tree.describe(self, tenant: Tenant) -> Group {
 
   places = places_at(@roster.space.layout, tenant.spots)
   Group { name: tenant.name, priority: tenant.priority, places }
+}
+
+// This tree is what the earlier one became when just the named groups were released.
+internal spec fn Tree.is_after_leaving(self, earlier: Tree, names: [Text]) -> Bool {
+  was = earlier.roster
+  @levels == earlier.levels
+    and identical(@roster.space.layout, was.space.layout)
+    and (every name in names { was.tenants.has(name) and not @roster.tenants.has(name) })
+    and (every name: Text {
+      names.has(name) or @roster.tenants.get(name) == was.tenants.get(name)
+    })
+    and every branch, room in @roster.space.room {
+      room == room_without(was.space, tenants_named(was, names), branch)
+    }
 }
 
 // How many names of their paths all of a group's places must share.
