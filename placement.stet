@@ -7,7 +7,7 @@ import ./core/displace { lesser_tenants, who_must_leave }
 import ./core/fit { is_tightest, pick_spots, tightest_branch }
 import ./core/layout { Layout }
 import ./core/roster { Roster, Tenant }
-import ./core/space { Space, Spot, share_in }
+import ./core/space { Space, Spot, room_is_free_inside, share_in }
 import ./core/spare { makes_room, room_without }
 
 pub data Request {
@@ -92,6 +92,7 @@ pub fn Tree.new(levels: [Text]) -> Tree fails Problem {
 // places that are in no narrower location, such as the desks on a floor that are in no room.
 pub fn Tree.add(edit self, path: [Text], places: Int) fails Problem {
   claim if fails { identical(self, old self) }
+  claim identical(@roster.tenants, old @roster.tenants)
 
   if path.size > @levels.size { fail :path_too_long(path) }
   if places < 0 { fail :negative_places(places) }
@@ -108,7 +109,16 @@ pub fn Tree.add(edit self, path: [Text], places: Int) fails Problem {
 
 // Returns how many places are free in the branch at `path`. The empty path is the whole tree.
 pub fn Tree.room(self, path: [Text]) -> Size fails Problem {
+  spec space = @roster.space
+
+  claim if space.layout.find(path) is some(branch) {
+    succeeds and result == space.free_inside(branch, space.places.size)
+  } else {
+    fails
+  }
+
   id = @roster.space.layout.find(path) else fail :unknown_location(path)
+  proof room_is_free_inside(space, id)
   @roster.space.room[id]
 }
 

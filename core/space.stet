@@ -3,6 +3,8 @@
 import ./layout { Layout, inside_one_part, root }
 import ./places { Places }
 
+part proofs/space
+
 // A place, by the id of its location.
 pub data Spot { location: Size, number: Size }
 
@@ -20,6 +22,15 @@ pub type Space {
 
 pub spec fn room_in(room: [Size], branches: [Size]) -> Int {
   branches.sum(branch => room.get(branch) else 0)
+}
+
+// The free places of all the locations in a branch, or just of those whose ids are below `end`.
+pub spec fn Space.free_inside(self, branch: Size, end: Int) -> Int {
+  claim result >= 0
+
+  if not 0 < end <= @places.size { return 0 }
+  @free_inside(branch, end - 1)
+    + if @layout.is_inside(end - 1, branch) { @places[end - 1].free } else { 0 }
 }
 
 pub spec fn Space.is_free(self, spot: Spot) -> Bool {
@@ -151,29 +162,5 @@ fn change_room(edit room: List<Size>, layout: Layout, id: Size, change: Int) {
         + if layout.is_inside(id, branch) and branch != id { change } else { 0 }
   } by {
     parts_follow(layout, old room, room, id, change, branch)
-  }
-}
-
-// A location is in at most one of a branch's parts, so their room changes only once.
-proof fn parts_follow(
-  layout: Layout,
-  was: [Size],
-  now: [Size],
-  id: Size,
-  change: Int,
-  branch: Size,
-) {
-  require was.size == layout.locations.size, now.size == was.size, id < was.size, branch < was.size
-  require every other in 0..was.size {
-    now[other] == was[other] + if layout.is_inside(id, other) { change } else { 0 }
-  }
-
-  spec parts = layout.locations[branch].parts
-  claim room_in(now, parts)
-    == room_in(was, parts) + if layout.is_inside(id, branch) and branch != id { change } else { 0 }
-
-  inside_one_part(layout, id, branch)
-  if parts.find_where(part => layout.is_inside(id, part)) is some(at) {
-    sum_differs_at(parts, at, part => Int(now.get(part) else 0), part => Int(was.get(part) else 0))
   }
 }

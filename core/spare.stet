@@ -2,7 +2,7 @@
 
 import ./layout { Layout }
 import ./roster { Tenant }
-import ./space { Space, Spot, share_in }
+import ./space { Space, Spot, outer_has_more_room, share_in }
 
 // The room that a branch would have if these tenants left.
 pub spec fn room_without(space: Space, leaving: [Tenant], branch: Size) -> Int {
@@ -15,6 +15,31 @@ pub spec fn makes_room(space: Space, leaving: [Tenant], size: Int, depth: Int) -
   any branch in 0..space.room.size {
     space.layout.depth(branch) == depth and room_without(space, leaving, branch) >= size
   }
+}
+
+// So it's enough to look at the widest level that a group accepts: if that has no room, then nor
+// has any narrower one.
+pub proof fn narrower_is_no_help(
+  space: Space,
+  leaving: [Tenant],
+  size: Int,
+  depth: Size,
+  branch: Size,
+) {
+  require branch < space.room.size, space.layout.depth(branch) >= depth
+  claim if room_without(space, leaving, branch) >= size { makes_room(space, leaving, size, depth) }
+
+  spec outer = space.layout.locations[branch].lineage[depth]
+  outer_has_more_room(space, branch, outer)
+  prove every id: Size {
+    if space.layout.is_inside(id, branch) { space.layout.is_inside(id, outer) }
+  }
+
+  prove every tenant in leaving {
+    share_in(space.layout, tenant.spots, branch) <= share_in(space.layout, tenant.spots, outer)
+  }
+
+  prove room_without(space, leaving, branch) <= room_without(space, leaving, outer)
 }
 
 // Returns the suspects that have to leave. It gives each a chance to stay, in their order.
