@@ -1,0 +1,95 @@
+// Times a tree of 100,000 hosts with 8 places each, and then some trees of odd shapes.
+
+import placement { Request, Spread, Tree }
+import random
+
+const hosts = 100_000
+
+fn timed<E>(label: Str, work: fn() -> Int fails E) fails E {
+  start = Clock.monotonic()
+  calls = work()
+  elapsed = Clock.monotonic() - start
+  Console.print("{label}: {calls} in {elapsed}, {elapsed / max(calls, 1)} each")
+}
+
+fn add_hosts(edit tree: Tree) -> Int {
+  for host in 0..hosts { tree.add(["z{host / 4000}", "r{host / 40}", "h{host}"], 8) }
+  hosts
+}
+
+// Fills every place, mostly with groups that fit a host, and some that need a rack.
+fn fill(edit tree: Tree) -> Int {
+  var rng = random.new(1), count = 0
+  while tree.room([]) > 0 {
+    size = min(1 + rng.below(if rng.below(50) == 0 { 200 } else { 8 }), tree.room([]))
+    request = Request { name: "job {count}", size, priority: rng.below(10), spread: :anywhere }
+    if tree.place(request) is not :placed(_) { panic("a job had no room") }
+    count += 1
+  }
+
+  count
+}
+
+// Asks for a proposal, follows it, and places the group.
+fn displace(edit tree: Tree, request: Request) {
+  :would_displace(names) = tree.place(request) else panic("no proposal")
+  for name in names { tree.release(name) }
+  if tree.place(request) is not :placed(_) { panic("a useless proposal") }
+}
+
+fn time_cluster() {
+  var tree = Tree.new(["zone", "rack", "host"])
+  timed("add a host", () => add_hosts(edit tree))
+  timed("place a group", () => fill(edit tree))
+
+  cases: List<(Text, Int, Spread)> = [
+    ("a host", 8, :within("host")),
+    ("a rack", 320, :within("rack")),
+    ("half the tree", hosts * 4, :anywhere),
+  ]
+
+  for (name, size, spread) in cases {
+    timed("clear {name}", () => {
+      displace(edit tree, Request { name, size, priority: 10, spread })
+      1
+    })
+  }
+
+  timed("restore a group", () => {
+    var rebuilt = Tree.new(["zone", "rack", "host"])
+    _ = add_hosts(edit rebuilt)
+    groups = tree.groups()
+    for group in groups { rebuilt.restore(group) }
+    if rebuilt.room([]) != tree.room([]) { panic("the copy differs") }
+    groups.size
+  })
+}
+
+// Fills a tree with groups of one, and then displaces them all for one group.
+fn replace_singles(take tree: Tree) -> Int {
+  size = tree.room([])
+  for count in 0..size {
+    single = Request { name: "job {count}", size: 1, priority: 0, spread: :anywhere }
+    if tree.place(single) is not :placed(_) { panic("a job had no room") }
+  }
+
+  displace(edit tree, Request { name: "all", size, priority: 1, spread: :anywhere })
+  size
+}
+
+fn main() {
+  time_cluster()
+
+  var hall = Tree.new([])
+  hall.add([], 500_000)
+  timed("one location", () => replace_singles(hall))
+
+  var flat = Tree.new(["host"])
+  for host in 0..50_000 { flat.add(["h{host}"], 1) }
+  timed("one level", () => replace_singles(flat))
+
+  names = List.filled_by(1_000, depth => "level {depth}")
+  var deep = Tree.new(names)
+  for depth in 0..=names.size { deep.add(names[..depth], 1) }
+  timed("a thousand levels", () => replace_singles(deep))
+}
