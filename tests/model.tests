@@ -43,6 +43,13 @@ fn Model.check_placement(self, request: Request, placement: Placement) {
     expect free.has(place) and place.location.starts_with(placement.branch)
   }
 
+  // The places of one branch are listed next to each other.
+  for names in 1..=levels.size {
+    runs = placement.places.chunks_by(place => copy place.location.first_items(names))
+    expect runs.size
+      == Set.of(placement.places.map(place => copy place.location.first_items(names))).size
+  }
+
   depth = placement.branch.size
   expect depth >= depth_of(request.spread)
   for narrower in depth + 1..=levels.size {
