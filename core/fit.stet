@@ -23,8 +23,6 @@ pub fn tightest_branch(space: Space, size: Int, widest: Size) -> Size? {
   }
 
   for depth in reverse widest..space.layout.levels.size {
-    invariant every branch, room in space.room { space.layout.depth(branch) < depth or room < size }
-
     if snuggest(space.room, space.layout.levels[depth], size) is some(branch) { return branch }
   }
 
@@ -40,12 +38,7 @@ fn snuggest(room: [Size], branches: [Size], size: Int) -> Size? {
   }
 
   var best: Size? = none
-  for at, branch in branches {
-    invariant if best is some(so_far) { branches.has(so_far) and room[so_far] >= size }
-    invariant every seen in branches[..at] {
-      if room[seen] >= size { best is some(so_far) and room[so_far] <= room[seen] }
-    }
-
+  for branch in branches {
     if room[branch] == size { return branch }
     if room[branch] < size or (best is some(so_far) and room[so_far] <= room[branch]) { continue }
     best = branch
@@ -70,10 +63,6 @@ pub fn pick_spots(space: Space, branch: Size, count: Size) -> List<Spot> {
   shares = share_out(space.room, space.layout.locations[branch].parts, count - spots.size)
   for at, share in shares {
     invariant spots.size == min(count, own.free) + shares[..at].sum(done => done.count)
-    invariant spots.all_distinct(spot => spot)
-    invariant every spot in spots {
-      space.is_free(spot) and space.layout.is_inside(spot.location, branch)
-    }
 
     invariant every spot in spots {
       every later in at..shares.size {

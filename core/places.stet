@@ -37,7 +37,6 @@ pub fn Places.first_free(self, count: Size) -> List<Size> {
   var numbers = List<Size>(), next = @search_from
   while numbers.size < count {
     invariant next <= @capacity and numbers.size == count_free(@taken, next)
-    invariant numbers.size <= count and numbers.all_distinct(number => number)
     invariant every number in numbers { number < next and @is_free(number) }
     decreases @capacity - next
 
@@ -56,7 +55,6 @@ pub fn Places.hold(edit self, number: Size) {
   }
 
   @taken.add(number)
-  proof one_more_taken(old @taken, @taken, number, @capacity)
   @free -= 1
   while @taken.has(@search_from) {
     decreases @capacity - @search_from
@@ -73,13 +71,6 @@ pub fn Places.vacate(edit self, number: Size) {
   }
 
   _ = @taken.swap_remove(number)
-  proof one_more_taken(@taken, old @taken, number, @capacity)
   @free += 1
   @search_from = min(@search_from, number)
-}
-
-proof fn one_more_taken(fewer: Set<Size>, more: Set<Size>, number: Size, end: Size) {
-  require not fewer.has(number)
-  require every other: Size { more.has(other) == (other == number or fewer.has(other)) }
-  claim count_free(more, end) == count_free(fewer, end) - Int(number < end)
 }

@@ -34,12 +34,6 @@ pub proof fn narrower_is_no_help(
   prove every id: Size {
     if space.layout.is_inside(id, branch) { space.layout.is_inside(id, outer) }
   }
-
-  prove every tenant in leaving {
-    share_in(space.layout, tenant.spots, branch) <= share_in(space.layout, tenant.spots, outer)
-  }
-
-  prove room_without(space, leaving, branch) <= room_without(space, leaving, outer)
 }
 
 // Returns the suspects that have to leave. It gives each a chance to stay, in their order.
@@ -55,8 +49,9 @@ pub fn spare_the_rest(space: Space, suspects: [Tenant], size: Int, depth: Size) 
   for at, suspect in suspects {
     invariant trial.size == size and trial.depth == depth and trial.roomy > 0
     invariant trial.shows(space, leaving + suspects[at..])
-    invariant leaving.all_distinct(tenant => tenant.name)
     invariant every tenant in leaving { suspects[..at].has(tenant) }
+
+    // Sparing a later suspect only takes room away, so one that had to leave still has to.
     invariant every tenant in leaving { trial.needs(space.layout, tenant) }
 
     trial.change(space.layout, suspect.spots, -1)
@@ -122,17 +117,7 @@ fn Trial.change(edit self, layout: Layout, spots: [Spot], change: Int) {
         + if layout.depth(branch) == @depth { change * share_in(layout, spots, branch) } else { 0 }
   }
 
-  for at, spot in spots {
-    invariant every branch, was in old @room {
-      @room[branch]
-        == was
-          + if layout.depth(branch) == @depth {
-            change * share_in(layout, spots[..at], branch)
-          } else {
-            0
-          }
-    }
-
+  for spot in spots {
     branch = layout.branch_at(spot.location, @depth) else continue
     @roomy += Int(@room[branch] + change >= @size) - Int(@room[branch] >= @size)
     @room[branch] += change

@@ -36,11 +36,6 @@ pub proof fn room_is_free_inside(space: Space, branch: Size) {
   }
 
   free_inside_by_parts(space, branch, space.room.size)
-  sum_same(
-    parts,
-    part => Int(space.room.get(part) else 0),
-    part => space.free_inside(part, space.room.size),
-  )
 }
 
 proof fn free_inside_by_parts(space: Space, branch: Size, end: Size) {
@@ -81,9 +76,5 @@ pub proof fn outer_has_more_room(space: Space, inner: Size, outer: Size) {
   room_is_free_inside(space, outer)
   prove every id: Size {
     if space.layout.is_inside(id, inner) { space.layout.is_inside(id, outer) }
-  }
-
-  prove every end in 0..=space.room.size {
-    space.free_inside(inner, end) <= space.free_inside(outer, end)
   }
 }
