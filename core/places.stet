@@ -31,6 +31,7 @@ pub fn Places.is_free(self, number: Size) -> Bool { number < @capacity and not @
 // Returns the lowest `count` numbers that are free.
 pub fn Places.first_free(self, count: Size) -> List<Size> {
   proved require count <= @free
+  claim terminates
   claim result.size == count and result.all_distinct(number => number)
   claim every number in result { @is_free(number) }
 
@@ -49,6 +50,7 @@ pub fn Places.first_free(self, count: Size) -> List<Size> {
 
 pub fn Places.hold(edit self, number: Size) {
   proved require @is_free(number)
+  claim terminates
   claim @capacity == old @capacity and @free == old @free - 1
   claim every other: Size {
     @is_held(other) == (other == number or (old self).is_held(other))

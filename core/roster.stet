@@ -70,7 +70,7 @@ pub fn Roster.admit(edit self, name: Str, priority: Int, take spots: List<Spot>)
 }
 
 pub fn Roster.release(edit self, name: Str) {
-  proved require @tenants.has(name)
+  require @tenants.has(name)
   claim not @tenants.has(name)
   claim every other: Text {
     other == name or @tenants.get(other) == (old @tenants).get(other)
