@@ -3,19 +3,17 @@
 import placement { Request, Tree }
 
 fn schedule(edit cluster: Tree, job: Request) {
-  match cluster.place(job) {
-    :placed(placement) => {
-      places = placement.places.map(place => "{place.location.join("/")}#{place.number}")
-      Console.print("{job.name} runs on {places.join(" ")}")
-    }
-    :would_displace(names) => {
-      // A real scheduler would stop these jobs here, and release each once it has stopped.
-      Console.print("{job.name} displaces {names.join(", ")}")
-      for name in names { cluster.release(name) }
-      schedule(edit cluster, job)
-    }
-    :no_room => Console.print("{job.name} has to wait")
+  var outcome = cluster.place(job)
+  if outcome is :would_displace(names) {
+    // A real scheduler would stop these jobs here, and release each once it has stopped.
+    Console.print("{job.name} displaces {names.join(", ")}")
+    for name in names { cluster.release(name) }
+    outcome = cluster.place(job)
   }
+
+  :placed(placement) = outcome else return Console.print("{job.name} has to wait")
+  places = placement.places.map(place => "{place.location.join("/")}#{place.number}")
+  Console.print("{job.name} runs on {places.join(" ")}")
 }
 
 fn main() {
