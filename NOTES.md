@@ -19,3 +19,18 @@
 5. My group is only named to leave for one of higher priority, and never if it could be spared.
 6. If the groups that a proposal names leave, mine fits. I'm told that there's no room only when
    displacing every lower priority wouldn't make any.
+
+## Other rules
+- Of two equally snug branches, the one that was added first is chosen.
+- Within its branch, a group takes the location's own places first, and then as few parts as
+  possible: it fills the roomiest, and puts the rest in the snuggest part that holds them.
+- In a location, the lowest free numbers are given first.
+- A proposal's highest priority is as low as it can be. Among the branches where that's so, it
+  starts from the one that would lose the fewest members, then the fewest groups, then the first.
+- Groups are spared in this order: higher priority, then larger, then older. A proposal lists those
+  that must leave in the same order.
+- A displaced group leaves whole, with its members in other branches, and isn't placed elsewhere.
+- A restored group counts as new, so restore groups in the order that `groups()` gave them.
+- A location gets its places once. Adding it again fails, unless it had none.
+- A group needs at least one member, and a name that no placed group has. Names are compared exactly.
+- A tree has at most 2^56 places, which is the most that a size can count.
