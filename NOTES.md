@@ -7,6 +7,11 @@
 - **Does "none that could be spared" mean the fewest possible?** Taken as no: it means that if any
   one of the named groups stayed, the new group would fit nowhere within its spread. Another
   proposal, with other groups, may be smaller. Finding the smallest is a knapsack problem.
+- **Should a proposal keep to the cheapest branch?** Left as it was built: no. Each group in that
+  branch is spared if the rest would clear *any* branch, so a proposal can lose more members than
+  the cheapest branch would have, though never a higher priority. The last test in
+  tests/displacing.tests loses five where three would do. Sparing within the branch first would
+  mend that, and would change some proposals.
 - **Does a proposal displace anyone?** Taken as no. It changes and reserves nothing, since only the
   caller can make a group leave.
 
@@ -27,8 +32,9 @@
 - In a location, the lowest free numbers are given first.
 - A proposal's highest priority is as low as it can be. Among the branches where that's so, it
   starts from the one that would lose the fewest members, then the fewest groups, then the first.
-- Groups are spared in this order: higher priority, then larger, then older. A proposal lists those
-  that must leave in the same order.
+- The lower priorities that have a place in that branch are spared in this order: higher priority,
+  then larger, then older. Each stays if the request would still fit anywhere within its spread. A
+  proposal lists those that must leave in the same order.
 - A displaced group leaves whole, with its members in other branches, and isn't placed elsewhere.
 - A restored group counts as new, so restore groups in the order that `groups()` gave them.
 - A location gets its places once. Adding it again fails, unless it had none.

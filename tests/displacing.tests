@@ -1,11 +1,11 @@
-import placement { Tree }
-import ./helpers { group, racks, seat }
+import placement { Group, Place, Tree }
+import ./helpers { at, group, racks, seat }
 
 // Fills hosts in order, each with groups that are given by name, size and priority.
 fn full_hosts(hosts: [List<(Text, Int, Int)>]) -> Tree {
   var tree = racks([])
-  for at, groups in hosts {
-    tree.add(["r1", "h{at}"], groups.sum(((_, size, _)) => size))
+  for host, groups in hosts {
+    tree.add(["r1", "h{host}"], groups.sum(((_, size, _)) => size))
     for (name, size, priority) in groups { seat(edit tree, group(name, size, priority)) }
   }
 
@@ -75,4 +75,32 @@ test "in a branch, a smaller group leaves before a larger, and a newer before an
   var tree = full_hosts([[("gone", 1, 1), ("older", 1, 1), ("newer", 1, 1), ("large", 2, 1)]])
   tree.release("gone")
   expect leavers(edit tree, 2) == ["newer"]
+}
+
+test "a group counts as one, whatever its size" {
+  var tree = full_hosts([[("a", 2, 1), ("b", 2, 1)], [("four", 4, 1)]])
+  expect leavers(edit tree, 4) == ["four"]
+}
+
+test "a branch's cost is that of the groups that wouldn't be spared" {
+  // The second host would keep its pair and lose two groups, so it's no cheaper than the first.
+  var tree = full_hosts([[("a", 1, 1), ("b", 1, 1)], [("c", 1, 1), ("d", 1, 1), ("pair", 2, 1)]])
+  expect leavers(edit tree, 2) == ["a", "b"]
+}
+
+test "a proposal lists the higher priority first, then the larger, then the older" {
+  var tree = full_hosts([[("low", 3, 0), ("older", 1, 1), ("newer", 1, 1), ("large", 2, 1)]])
+  expect leavers(edit tree, 7) == ["large", "older", "newer", "low"]
+}
+
+test "a group in the cheapest branch is spared if the rest of its groups can clear another" {
+  var tree = racks([("r1/a", 5), ("r1/b", 3)])
+  large: List<Place> = [at("r1/a", 0), at("r1/a", 1), at("r1/a", 2)]
+  wide: List<Place> = [at("r1/a", 3), at("r1/b", 0), at("r1/b", 1)]
+  tree.restore(Group { name: "large", priority: 1, places: large })
+  tree.restore(Group { name: "wide", priority: 1, places: wide })
+  tree.restore(Group { name: "pair", priority: 1, places: [at("r1/a", 4), at("r1/b", 2)] })
+
+  // This loses five members, where "large" alone would lose three. NOTES.md asks about that.
+  expect leavers(edit tree, 3) == ["wide", "pair"]
 }

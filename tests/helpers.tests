@@ -9,6 +9,8 @@ pub fn racks(locations: [(Text, Int)]) -> Tree {
 
 pub fn path_of(text: Str) -> List<Text> { text.split('/').map(name => copy name) }
 
+pub fn at(path: Str, number: Int) -> Place { Place { location: path_of(path), number } }
+
 pub fn group(name: Str, size: Int, priority: Int = 0, spread: Spread = :anywhere) -> Request {
   Request { name, size, priority, spread }
 }

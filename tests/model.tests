@@ -1,11 +1,13 @@
-// Checks a Tree against the spec's words, with a model that's just a list of places and groups.
+// Checks a Tree against the words of SPEC.md and NOTES.md, with a model that's just lists of
+// locations, places and groups.
 
 import placement { Group, Place, Placement, Request, Spread, Tree }
 import random
 
 const levels: List<Text> = ["zone", "rack", "host"]
 
-type Model { places: List<Place> = [], groups: List<Group> = [] }
+// Each list is in the order that its items were added.
+type Model { paths: List<List<Text>> = [[]], places: List<Place> = [], groups: List<Group> = [] }
 
 // The places that would be free if the named groups left.
 fn Model.free(self, leaving: [Text] = []) -> List<Place> {
@@ -21,6 +23,10 @@ fn rooms(places: [Place], depth: Int) -> Map<List<Text>, Int> {
   }
 
   counts
+}
+
+fn inside(places: [Place], branch: [Text]) -> List<Place> {
+  places.filter(place => place.location.starts_with(branch))
 }
 
 fn depth_of(spread: Spread) -> Int {
@@ -73,6 +79,39 @@ fn Model.check_proposal(self, request: Request, names: [Text]) {
   expect not @fits(request, @names_below(top))
 }
 
+// Lets each group stay, in turn, if it's enough for the rest to leave. Returns those that can't.
+fn not_spared(groups: [Group], is_enough: fn([Text]) -> Bool) -> List<Group> {
+  var leaving = copy groups
+  for group in groups {
+    rest = leaving.filter(other => other.name != group.name)
+    if is_enough(rest.map(other => other.name)) { leaving = rest }
+  }
+
+  leaving
+}
+
+// The one proposal that NOTES.md allows, for a request that needs one.
+fn Model.proposal(self, request: Request) -> List<Text> {
+  // The sort is stable, so the older of two equal groups stays first.
+  lesser = @groups
+    .filter(group => group.priority < request.priority)
+    .sorted_by(group => (-group.priority, -group.places.size))
+
+  branches = @paths.filter(path => {
+    path.size == depth_of(request.spread)
+      and inside(@free(@names_below(request.priority)), path).size >= request.size
+  })
+
+  cheapest = branches.min_by(branch => {
+    lost = not_spared(lesser, names => inside(@free(names), branch).size >= request.size)
+    top = lost.map(group => group.priority).max() else never
+    (top, lost.sum(group => group.places.size), lost.size)
+  }) else never
+
+  suspects = lesser.filter(group => not inside(group.places, cheapest).is_empty())
+  not_spared(suspects, names => @fits(request, names)).map(group => group.name)
+}
+
 type Both { tree: Tree, model: Model = Model {}, requests: Int = 0, proposals: Int = 0 }
 
 fn Both.add(edit self, path: [Text], places: Int) {
@@ -82,6 +121,7 @@ fn Both.add(edit self, path: [Text], places: Int) {
   }
 
   @tree.add(path, places)
+  for depth in 0..=path.size { @model.paths.push_unique(path[..depth]) }
   for number in 0..places { @model.places.push(Place { location: path, number }) }
 }
 
@@ -94,6 +134,7 @@ fn Both.place(edit self, size: Int, priority: Int, depth: Int, follows_proposal:
   if outcome is :would_displace(names) {
     @proposals += 1
     @model.check_proposal(request, names)
+    expect names == @model.proposal(request)
     if not follows_proposal { return }
 
     for name in names { @release(name) }
@@ -196,4 +237,34 @@ test "a tree that stays crowded for a long time keeps the rules" {
   }
 
   expect both.proposals >= 20
+}
+
+// Costs only tie, and sparing only reaches another branch, where many groups share a priority and
+// are scattered. The histories above seldom get there.
+test "a tree that's full of scattered groups gets the model's proposals" {
+  var rng = random.new(each(0..40)), both = Both { tree: Tree.new(levels) }
+  for host in 0..6 {
+    both.add(["{host % 2}", "{host % 4}", "{host}"], 4 + rng.below(4))
+  }
+
+  scatter = rng.below(4)
+  while both.model.free().size > 0 {
+    var free = both.model.free()
+    for _ in 0..scatter {
+      free.swap(rng.below(min(4, free.size)), rng.below(free.size))
+    }
+
+    picks =
+      free.first_items(1 + rng.below(4)).map(place => u8(both.model.places.find(place) else never))
+    both.restore(picks, priority: Int(rng.below(5) == 0))
+  }
+
+  // A release changes the order in which the tree stores the others.
+  both.release(both.model.groups[0].name)
+  for depth in 0..=levels.size {
+    for size in 5..=9 { both.place(size, 2, depth, follows_proposal: false) }
+  }
+
+  for size in 1..=4 { both.place(size, 2, levels.size, follows_proposal: false) }
+  expect both.proposals >= 10
 }

@@ -1,7 +1,5 @@
-import placement { Group, Place }
-import ./helpers { group, path_of, racks, seat }
-
-fn at(path: Str, number: Int) -> Place { Place { location: path_of(path), number } }
+import placement { Group }
+import ./helpers { at, group, racks, seat }
 
 test "groups can be looked up, and are listed oldest first" {
   var tree = racks([("r1/a", 4)])
