@@ -28,7 +28,9 @@
 ## Other rules
 - Of two equally snug branches, the one that was added first is chosen.
 - Within its branch, a group takes the location's own places first, and then as few parts as
-  possible: it fills the roomiest, and puts the rest in the snuggest part that holds them.
+  possible: it fills the roomiest, and puts the rest in the snuggest part that holds them. Of
+  two parts with equal room, the one that was added first is chosen. Its places are listed in the
+  order that they were taken.
 - In a location, the lowest free numbers are given first.
 - A proposal's highest priority is as low as it can be. Among the branches where that's so, it
   starts from the one that would lose the fewest members, then the fewest groups, then the first.

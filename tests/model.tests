@@ -66,6 +66,32 @@ fn Model.check_placement(self, request: Request, placement: Placement) {
   expect level.get(placement.branch) == level.values().filter(room => room >= request.size).min()
 }
 
+// The one placement that NOTES.md allows, for a request that fits.
+fn Model.placement(self, request: Request) -> Placement {
+  free = @free()
+  roomy = @paths.filter(path => inside(free, path).size >= request.size)
+  branch = roomy.min_by(path => (-path.size, inside(free, path).size)) else never
+  Placement { branch, places: @divide(free, branch, request.size) }
+}
+
+// The places that `count` members get in a branch.
+fn Model.divide(self, free: [Place], branch: [Text], count: Int) -> List<Place> {
+  var places = free.filter(place => place.location == branch)
+  places.truncate(count)
+
+  var parts = @paths.filter(path => path.size == branch.size + 1 and path.starts_with(branch))
+  while places.size < count {
+    rest = count - places.size
+    roomy = parts.filter(path => inside(free, path).size >= rest)
+    snuggest = roomy.min_by(path => inside(free, path).size)
+    part = copy (snuggest else parts.min_by(path => -inside(free, path).size) else never)
+    places.append(@divide(free, part, min(rest, inside(free, part).size)))
+    parts.retain(path => path != part)
+  }
+
+  places
+}
+
 fn Model.check_proposal(self, request: Request, names: [Text]) {
   expect not @fits(request, []) and @fits(request, names)
   expect Set.of(names).size == names.size
@@ -144,6 +170,7 @@ fn Both.place(edit self, size: Int, priority: Int, depth: Int, follows_proposal:
 
   if outcome is :placed(placement) {
     @model.check_placement(request, placement)
+    expect placement == @model.placement(request)
     @model.groups.push(Group { name: request.name, priority, places: placement.places })
   } else {
     expect not @model.fits(request, @model.names_below(priority))
@@ -175,12 +202,7 @@ fn Both.check_state(self) {
   expect @tree.groups() == @model.groups
 
   free = @model.free()
-  for depth in 0..=levels.size {
-    counts = rooms(free, depth)
-    for path, _ in rooms(@model.places, depth) {
-      expect @tree.room(path) == (counts.get(path) else 0)
-    }
-  }
+  for path in @model.paths { expect @tree.room(path) == inside(free, path).size }
 }
 
 // There are few names and priorities, so that steps often meet in one.
@@ -267,4 +289,18 @@ test "a tree that's full of scattered groups gets the model's proposals" {
 
   for size in 1..=4 { both.place(size, 2, levels.size, follows_proposal: false) }
   expect both.proposals >= 10
+}
+
+// The other trees have at most four parts in a branch.
+test "a branch with many parts is divided as the model divides it" {
+  var rng = random.new(each(0..10)), both = Both { tree: Tree.new(levels) }
+  for host in 0..24 { both.add(["zone", "{rng.below(2)}", "{host}"], rng.below(9)) }
+
+  for _ in 0..30 {
+    both.place(1 + rng.below(24), 0, 0, follows_proposal: false)
+    groups = both.model.groups
+    if rng.below(3) > 0 and rng.choice(groups) is some(group) { both.release(group.name) }
+  }
+
+  both.check_state()
 }
