@@ -5,7 +5,7 @@ pub module
 
 import ./core/displace { lesser_tenants, who_must_leave }
 import ./core/fit { is_tightest, pick_spots, tightest_branch }
-import ./core/layout { Layout }
+import ./core/layout { Layout, outer_exists }
 import ./core/roster { Roster, Tenant }
 import ./core/space { Space, Spot, room_is_free_inside, share_in }
 import ./core/spare { makes_room, room_without }
@@ -76,10 +76,18 @@ Problem is Shown {
 // Nested locations, and the groups that hold places in them.
 pub type Tree { levels: List<Text>, roster: Roster, capacity: Size }
   claim @roster.space.layout.levels.size == @levels.size + 1
+  claim @capacity == @roster.space.total_capacity()
 
 // Returns a tree with no places. `levels` names its levels from the widest to the narrowest, as in
 // ["zone", "rack", "host"].
 pub fn Tree.new(levels: [Text]) -> Tree fails Problem {
+  claim succeeds == levels.all_distinct(name => name)
+  claim if succeeds {
+    result.levels == levels and result.roster.tenants.is_empty() and every path: List<Text> {
+      if result.roster.space.capacity_at(path) is some(places) { path.is_empty() and places == 0 }
+    }
+  }
+
   for at, name in levels {
     if levels[..at].has(name) { fail :duplicate_level(name) }
   }
@@ -91,8 +99,32 @@ pub fn Tree.new(levels: [Text]) -> Tree fails Problem {
 // they're new. A path has a name for each level, as in ["east", "r1", "h1"]. A shorter one is for
 // places that are in no narrower location, such as the desks on a floor that are in no room.
 pub fn Tree.add(edit self, path: [Text], places: Int) fails Problem {
+  spec was = old @roster.space
+
+  claim succeeds
+    == (path.size <= @levels.size
+      and 0 <= places <= Size.largest() - was.total_capacity()
+      and (was.capacity_at(path) else 0) == 0)
   claim if fails { identical(self, old self) }
-  claim identical(@roster.tenants, old @roster.tenants)
+
+  // The location gets exactly these places, and every other keeps its own. Those around it have
+  // none if they're new, and no others appear.
+  claim if succeeds { @roster.space.capacity_at(path) == places }
+  claim if succeeds {
+    every other: List<Text> {
+      if other != path {
+        if other.is_prefix_of(path) {
+          @roster.space.capacity_at(other) == (was.capacity_at(other) else 0)
+        } else {
+          @roster.space.capacity_at(other) == was.capacity_at(other)
+        }
+      }
+    }
+  }
+
+  // No group gains or loses a place, and the locations that they're in keep their paths.
+  claim identical(@roster.tenants, old @roster.tenants) and @roster.space.extends(was, path)
+  claim @levels == old @levels
 
   if path.size > @levels.size { fail :path_too_long(path) }
   if places < 0 { fail :negative_places(places) }
@@ -105,6 +137,11 @@ pub fn Tree.add(edit self, path: [Text], places: Int) fails Problem {
 
   @roster.add_location(path, places)
   @capacity += places
+  prove every other: List<Text> {
+    if other.is_prefix_of(path) { @roster.space.layout.find(other) is not none }
+  } by {
+    outer_exists(@roster.space.layout, path, other)
+  }
 }
 
 // Returns how many places are free in the branch at `path`. The empty path is the whole tree.
@@ -129,6 +166,7 @@ pub fn Tree.place(edit self, request: Request) -> Outcome fails Problem {
   spec widest = widest_depth(old @levels, request.spread)
 
   claim fails == (request.size < 1 or was.tenants.has(request.name) or widest is none)
+  claim @has_locations_of(old self)
 
   // A group is placed whole or nothing changes, and no other group is touched.
   claim if succeeds and result is :placed(placement) {
@@ -208,7 +246,7 @@ pub fn Tree.release(edit self, name: Str) fails Problem {
   claim fails == not was.tenants.has(name)
   claim if fails { identical(self, old self) }
   claim not @roster.tenants.has(name)
-  claim @levels == old @levels and identical(@roster.space.layout, was.space.layout)
+  claim @has_locations_of(old self)
   claim every other: Text {
     other == name or @roster.tenants.get(other) == was.tenants.get(other)
   }
@@ -244,6 +282,7 @@ pub fn Tree.groups(self) -> List<Group> {
 // Gives a group exactly the places that it lists, however they're spread. Use it for groups that
 // are already running, as when you restart or build a new tree because some locations have gone.
 pub fn Tree.restore(edit self, group: Group) fails Problem {
+  claim @has_locations_of(old self)
   claim if succeeds {
     not (old @roster).tenants.has(group.name)
       and @roster.tenants.get(group.name) is some(tenant)
@@ -268,6 +307,11 @@ fn Tree.describe(self, tenant: Tenant) -> Group {
 
   places = places_at(@roster.space.layout, tenant.spots)
   Group { name: tenant.name, priority: tenant.priority, places }
+}
+
+// The levels, the locations and their numbers of places are as they were in the earlier tree.
+spec fn Tree.has_locations_of(self, earlier: Tree) -> Bool {
+  @levels == earlier.levels and @roster.space.has_shape_of(earlier.roster.space)
 }
 
 // This tree is what the earlier one became when just the named groups were released.

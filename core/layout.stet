@@ -127,3 +127,13 @@ pub proof fn inside_one_part(layout: Layout, id: Size, branch: Size) {
   claim (layout.is_inside(id, branch) and id != branch)
     == (lineage.get(depth + 1) is some(part) and parts.has(part))
 }
+
+// Each prefix of a location's path is a location too.
+pub proof fn outer_exists(layout: Layout, path: [Text], outer: List<Text>) {
+  require layout.find(path) is not none, outer.is_prefix_of(path)
+  claim layout.find(outer) is not none
+
+  if layout.find(path) is some(id) {
+    prove layout.locations[layout.locations[id].lineage[outer.size]].path == outer
+  }
+}

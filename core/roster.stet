@@ -34,6 +34,7 @@ pub type Roster {
 
 pub fn Roster.new(max_depth: Size) -> Roster {
   claim result.space.layout.levels.size == max_depth + 1 and result.tenants.is_empty()
+  claim result.space.places.size == 1 and result.space.total_capacity() == 0
 
   Roster { space: Space.new(max_depth), tenants: Map(), arrivals: 0 }
 }
@@ -47,6 +48,12 @@ pub fn Roster.add_location(edit self, path: [Text], capacity: Size) {
 
   claim identical(@tenants, old @tenants)
   claim @space.layout.levels.size == old @space.layout.levels.size
+  claim @space.extends(old @space, path) and @space.layout.find(path) is not none
+  claim @space.total_capacity() == (old @space).total_capacity() + capacity
+  claim every id, location in @space.layout.locations {
+    @space.places[id].capacity
+      == if location.path == path { capacity } else { (old @space.places).get(id)?.capacity else 0 }
+  }
 
   id = @space.find_or_add(path)
   @space.furnish(id, capacity)
@@ -62,7 +69,7 @@ pub fn Roster.admit(edit self, name: Str, priority: Int, take spots: List<Spot>)
     other == name or @tenants.get(other) == (old @tenants).get(other)
   }
 
-  claim identical(@space.layout, old @space.layout)
+  claim @space.has_shape_of(old @space)
 
   @space.hold(spots)
   @tenants[name] = Tenant { name, priority, arrival: @arrivals, spots }
@@ -76,7 +83,7 @@ pub fn Roster.release(edit self, name: Str) {
     other == name or @tenants.get(other) == (old @tenants).get(other)
   }
 
-  claim identical(@space.layout, old @space.layout)
+  claim @space.has_shape_of(old @space)
   claim every branch, was in old @space.room {
     @space.room[branch] == was + share_in(@space.layout, (old @tenants)[name].spots, branch)
   }

@@ -41,6 +41,30 @@ pub spec fn Space.is_held(self, spot: Spot) -> Bool {
   spot.location < @places.size and @places[spot.location].is_held(spot.number)
 }
 
+// How many places the location at `path` has, free or taken, or none if there's no such location.
+pub spec fn Space.capacity_at(self, path: List<Text>) -> Size? {
+  @places[try @layout.find(path)].capacity
+}
+
+pub spec fn Space.total_capacity(self) -> Int { @places.sum(places => places.capacity) }
+
+// Both have the same locations, and each has the same number of places in both.
+pub spec fn Space.has_shape_of(self, other: Space) -> Bool {
+  identical(@layout, other.layout)
+    and every id, places in @places { places.capacity == other.places[id].capacity }
+}
+
+// This has the earlier one's locations under the same ids. Any others are on the way to `path`.
+pub spec fn Space.extends(self, earlier: Space, path: [Text]) -> Bool {
+  @places.size >= earlier.places.size and every id, location in @layout.locations {
+    if id < earlier.places.size {
+      location.path == earlier.layout.locations[id].path
+    } else {
+      location.path.is_prefix_of(path)
+    }
+  }
+}
+
 // How many of the spots are in a branch.
 pub spec fn share_in(layout: Layout, spots: [Spot], branch: Size) -> Int {
   spots.count(spot => layout.is_inside(spot.location, branch))
@@ -49,6 +73,7 @@ pub spec fn share_in(layout: Layout, spots: [Spot], branch: Size) -> Int {
 pub fn Space.new(max_depth: Size) -> Space {
   claim result.layout.levels.size == max_depth + 1
   claim every spot: Spot { not result.is_held(spot) }
+  claim result.places.size == 1 and result.places[root].capacity == 0
 
   Space { layout: Layout.new(max_depth), places: [Places.new(0)], room: [0] }
 }
@@ -59,16 +84,16 @@ pub fn Space.find_or_add(edit self, path: [Text]) -> Size {
   claim result < @places.size and @layout.locations[result].path == path
   claim @layout.levels.size == old @layout.levels.size
   claim every spot: Spot { @is_held(spot) == (old self).is_held(spot) }
-  claim every id, places in @places {
-    places.capacity == 0
-      or (id < old @places.size
-        and places.capacity == (old @places)[id].capacity
-        and @layout.locations[id].path == (old @layout).locations[id].path)
-  }
+  claim @extends(old self, path) and @total_capacity() == (old self).total_capacity()
+  claim every id, places in @places { places.capacity == ((old @places).get(id)?.capacity else 0) }
 
   var id: Size = root
   for depth, name in path {
     invariant id < @places.size and @layout.locations[id].path == path[..depth]
+    invariant @extends(old self, path) and @total_capacity() == (old self).total_capacity()
+    invariant every at, places in @places {
+      places.capacity == ((old @places).get(at)?.capacity else 0)
+    }
 
     id = @layout.find(path[..=depth]) else { @add_part(id, name) }
   }
@@ -83,6 +108,14 @@ fn Space.add_part(edit self, parent: Size, name: Str) -> Size {
     location.path != @layout.locations[parent].path + [name]
   }
 
+  claim result == old @places.size and @places.size == result + 1
+  claim @layout.locations[result].path == (old @layout).locations[parent].path + [name]
+  claim @layout.levels.size == old @layout.levels.size
+  claim @places[result].capacity == 0 and @total_capacity() == (old self).total_capacity()
+  claim every id, was in old @places {
+    identical(@places[id], was) and @layout.locations[id].path == (old @layout).locations[id].path
+  }
+
   @places.push(Places.new(0))
   @room.push(0)
   @layout.add_part(parent, name)
@@ -93,6 +126,10 @@ pub fn Space.furnish(edit self, id: Size, capacity: Size) {
   proved require id < @places.size and @places[id].capacity == 0
   claim identical(@layout, old @layout)
   claim every spot: Spot { @is_held(spot) == (old self).is_held(spot) }
+  claim @total_capacity() == (old self).total_capacity() + capacity
+  claim every other, places in @places {
+    places.capacity == if other == id { capacity } else { (old @places)[other].capacity }
+  }
 
   @places[id] = Places.new(capacity)
   change_room(edit @room, @layout, id, capacity)
@@ -100,7 +137,7 @@ pub fn Space.furnish(edit self, id: Size, capacity: Size) {
 
 pub fn Space.hold(edit self, spots: [Spot]) {
   proved require spots.all_distinct(spot => spot) and every spot in spots { @is_free(spot) }
-  claim identical(@layout, old @layout)
+  claim @has_shape_of(old self)
   claim every spot: Spot {
     @is_held(spot) == ((old self).is_held(spot) or spots.has(spot))
   }
@@ -118,7 +155,7 @@ pub fn Space.hold(edit self, spots: [Spot]) {
 
 pub fn Space.vacate(edit self, spots: [Spot]) {
   proved require spots.all_distinct(spot => spot) and every spot in spots { @is_held(spot) }
-  claim identical(@layout, old @layout)
+  claim @has_shape_of(old self)
   claim every spot: Spot {
     @is_held(spot) == ((old self).is_held(spot) and not spots.has(spot))
   }

@@ -1,4 +1,5 @@
 import placement { Tree }
+import ./helpers { group, racks, seat }
 
 test "a branch has the room of everything inside it" {
   var tree = Tree.new(["floor", "room"])
@@ -44,4 +45,19 @@ test "a location with no places can be given some later" {
 
   tree.add(["h1"], 3)
   expect tree.room(["h1"]) == 3
+}
+
+type Places = Int where 1 <= it <= 200
+
+test "a location can seat exactly as many as it was given" (places: Places, neighbor: Places) {
+  var tree = racks([("r1/a", places), ("r1/b", neighbor)])
+  expect tree.room(["r1", "a"]) == places and tree.room(["r1", "b"]) == neighbor
+
+  seat(edit tree, group("all", places + neighbor))
+  expect tree.place(group("one more", 1)) == :no_room
+}
+
+test "a location of any size has all its places" {
+  places = (1 << each(0..56)) + each(-1, 0, 1)
+  expect racks([("r1/a", places)]).room(["r1", "a"]) == places
 }
