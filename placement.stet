@@ -174,6 +174,7 @@ pub fn Tree.place(edit self, request: Request) -> Outcome fails Problem {
       and @roster.tenants.get(request.name) is some(tenant)
       and tenant.priority == request.priority
       and are_places_at(@roster.space.layout, placement.places, tenant.spots)
+      and @roster.is_newest(request.name)
   } else {
     identical(self, old self)
   }
@@ -274,6 +275,22 @@ pub fn Tree.group(self, name: Str) -> Group? {
 
 // Returns every group, oldest first.
 pub fn Tree.groups(self) -> List<Group> {
+  spec tenants_by_name = @roster.tenants
+
+  claim result.size == tenants_by_name.size
+  claim every name, _ in tenants_by_name {
+    any group in result { group.name == name }
+  }
+
+  claim every group in result {
+    tenants_by_name.get(group.name) is some(tenant)
+      and describes(@roster.space.layout, group, tenant)
+  }
+
+  claim every at in 1..result.size {
+    tenants_by_name[result[at - 1].name].arrival < tenants_by_name[result[at].name].arrival
+  }
+
   var tenants = @roster.tenants.values()
   tenants.sort_by_int(tenant => tenant.arrival)
   tenants.map(tenant => @describe(tenant))
@@ -283,10 +300,14 @@ pub fn Tree.groups(self) -> List<Group> {
 // are already running, as when you restart or build a new tree because some locations have gone.
 pub fn Tree.restore(edit self, group: Group) fails Problem {
   claim @has_locations_of(old self)
+  claim succeeds
+    == (not group.places.is_empty()
+      and not (old @roster).tenants.has(group.name)
+      and are_free(old @roster.space, group.places))
   claim if succeeds {
-    not (old @roster).tenants.has(group.name)
-      and @roster.tenants.get(group.name) is some(tenant)
+    @roster.tenants.get(group.name) is some(tenant)
       and describes(@roster.space.layout, group, tenant)
+      and @roster.is_newest(group.name)
   } else {
     identical(self, old self)
   }
@@ -356,6 +377,15 @@ spec fn are_places_at(layout: Layout, places: [Place], spots: [Spot]) -> Bool {
   }
 }
 
+// Each of the places exists, is free, and is listed only once.
+spec fn are_free(space: Space, places: [Place]) -> Bool {
+  places.all_distinct(place => place) and every place in places {
+    space.layout.find(place.location) is some(id)
+      and 0 <= place.number < space.places[id].capacity
+      and not space.places[id].is_held(place.number)
+  }
+}
+
 fn places_at(layout: Layout, spots: [Spot]) -> List<Place> {
   proved require every spot in spots { spot.location < layout.locations.size }
   claim are_places_at(layout, result, spots)
@@ -364,6 +394,7 @@ fn places_at(layout: Layout, spots: [Spot]) -> List<Place> {
 }
 
 fn free_spots_at(space: Space, places: [Place]) -> List<Spot> fails Problem {
+  claim succeeds == are_free(space, places)
   claim if succeeds {
     are_places_at(space.layout, places, result)
       and result.all_distinct(spot => spot)
@@ -374,6 +405,8 @@ fn free_spots_at(space: Space, places: [Place]) -> List<Spot> fails Problem {
   for at, place in places {
     invariant are_places_at(space.layout, places[..at], spots) and spots.all_distinct(spot => spot)
     invariant every spot in spots { space.is_free(spot) and seen.has(spot) }
+    invariant every spot in seen { spots.has(spot) }
+    invariant are_free(space, places[..at])
 
     location = space.layout.find(place.location) else fail :unknown_place(place)
     if not 0 <= place.number < space.places[location].capacity { fail :unknown_place(place) }

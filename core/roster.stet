@@ -31,6 +31,16 @@ pub type Roster {
     }
   }
   claim every name, tenant in @tenants { tenant.name == name }
+  // No two groups are equally old.
+  claim every _, tenant in @tenants { tenant.arrival < @arrivals }
+  claim every name, tenant in @tenants {
+    every other_name, other in @tenants { name == other_name or tenant.arrival != other.arrival }
+  }
+
+pub spec fn Roster.is_newest(self, name: Str) -> Bool {
+  @tenants.get(name) is some(tenant)
+    and every other_name, other in @tenants { other_name == name or other.arrival < tenant.arrival }
+}
 
 pub fn Roster.new(max_depth: Size) -> Roster {
   claim result.space.layout.levels.size == max_depth + 1 and result.tenants.is_empty()
@@ -65,6 +75,7 @@ pub fn Roster.admit(edit self, name: Str, priority: Int, take spots: List<Spot>)
   claim @tenants.get(name) is some(tenant)
     and tenant.priority == priority
     and tenant.spots == old spots
+  claim @is_newest(name)
   claim every other: Text {
     other == name or @tenants.get(other) == (old @tenants).get(other)
   }
