@@ -8,7 +8,7 @@ import ./core/fit { is_tightest, pick_spots, tightest_branch }
 import ./core/layout { Layout, outer_exists }
 import ./core/roster { Roster, Tenant }
 import ./core/space { Space, Spot, room_is_free_inside, share_in }
-import ./core/spare { makes_room, room_without }
+import ./core/spare { in_sparing_order, makes_room, room_without }
 
 pub data Request {
   name: Text,     // No other group in the tree can have this name.
@@ -34,7 +34,8 @@ pub data Group { name: Text, priority: Int, places: List<Place> }
 pub type Outcome =
   | placed(Placement)
   // The group would fit if all these groups left, and not if any of them stayed. Each has a lower
-  // priority. To act on it, release them and place the group again.
+  // priority. They're listed by higher priority, then larger, then older. To act on it, release
+  // them and place the group again.
   | would_displace(List<Text>)
   // The group wouldn't fit within its spread even if every group of a lower priority left.
   | no_room
@@ -209,6 +210,10 @@ pub fn Tree.place(edit self, request: Request) -> Outcome fails Problem {
       and every at in 0..tenants_named(was, names).size {
         not makes_room(was.space, tenants_named(was, names).without(at), request.size, depth)
       }
+  }
+
+  claim if succeeds and result is :would_displace(names) {
+    in_sparing_order(tenants_named(was, names))
   }
 
   // There's only no room if displacing every lower priority wouldn't make any.

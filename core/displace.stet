@@ -2,7 +2,7 @@
 
 import ./roster { Roster, Tenant }
 import ./space { Space }
-import ./spare { Trial, makes_room, room_without, spare_the_rest }
+import ./spare { Trial, in_sparing_order, makes_room, room_without, spare_the_rest }
 
 pub spec fn lesser_tenants(roster: Roster, priority: Int) -> [Tenant] {
   roster.tenants.values().filter(tenant => tenant.priority < priority)
@@ -25,6 +25,8 @@ pub fn who_must_leave(roster: Roster, priority: Int, size: Int, depth: Size) -> 
       }
   }
 
+  claim if result is some(leaving) { in_sparing_order(leaving) }
+
   space = roster.space
   var lesser = roster.tenants.values()
   lesser.retain(tenant => tenant.priority < priority)
@@ -42,6 +44,7 @@ fn tenants_in(space: Space, tenants: [Tenant], branch: Size, depth: Size) -> Lis
   claim room_without(space, result, branch) == room_without(space, tenants, branch)
   claim result.all_distinct(tenant => tenant.name)
     and every tenant in result { tenants.has(tenant) }
+  claim in_sparing_order(result)
 
   var inside = List<Tenant>()
   for at, tenant in tenants {

@@ -36,6 +36,19 @@ pub proof fn narrower_is_no_help(
   }
 }
 
+// The higher priority comes first, then the larger, then the older.
+pub spec fn in_sparing_order(tenants: [Tenant]) -> Bool {
+  every later in 0..tenants.size {
+    every earlier in 0..later { may_precede(tenants[earlier], tenants[later]) }
+  }
+}
+
+spec fn may_precede(tenant: Tenant, other: Tenant) -> Bool {
+  if tenant.priority != other.priority { return tenant.priority > other.priority }
+  if tenant.spots.size != other.spots.size { return tenant.spots.size > other.spots.size }
+  tenant.arrival <= other.arrival
+}
+
 // Returns the suspects that have to leave. It gives each a chance to stay, in their order.
 pub fn spare_the_rest(space: Space, suspects: [Tenant], size: Int, depth: Size) -> List<Tenant> {
   proved require size > 0 and makes_room(space, suspects, size, depth)
@@ -44,12 +57,14 @@ pub fn spare_the_rest(space: Space, suspects: [Tenant], size: Int, depth: Size) 
     and every tenant in result { suspects.has(tenant) }
   claim makes_room(space, result, size, depth)
   claim every at in 0..result.size { not makes_room(space, result.without(at), size, depth) }
+  claim if in_sparing_order(suspects) { in_sparing_order(result) }
 
   var trial = Trial.new(space, suspects, size, depth), leaving = List<Tenant>()
   for at, suspect in suspects {
     invariant trial.size == size and trial.depth == depth and trial.roomy > 0
     invariant trial.shows(space, leaving + suspects[at..])
     invariant every tenant in leaving { suspects[..at].has(tenant) }
+    invariant if in_sparing_order(suspects) { in_sparing_order(leaving) }
 
     // Sparing a later suspect only takes room away, so one that had to leave still has to.
     invariant every tenant in leaving { trial.needs(space.layout, tenant) }
