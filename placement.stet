@@ -216,6 +216,13 @@ pub fn Tree.place(edit self, request: Request) -> Outcome fails Problem {
     in_sparing_order(tenants_named(was, names))
   }
 
+  // Its highest priority is as low as it can be: displacing all that are lower wouldn't make room.
+  claim if succeeds and result is :would_displace(names) and widest is some(depth) {
+    every tenant in tenants_named(was, names) {
+      not makes_room(was.space, lesser_tenants(was, tenant.priority), request.size, depth)
+    }
+  }
+
   // There's only no room if displacing every lower priority wouldn't make any.
   claim if succeeds and result is :no_room and widest is some(depth) {
     not makes_room(was.space, lesser_tenants(was, request.priority), request.size, depth)

@@ -4,10 +4,34 @@ import ./layout { Layout }
 import ./roster { Tenant }
 import ./space { Space, Spot, outer_has_more_room, share_in }
 
+part proofs/spare
+
 // The room that a branch would have if these tenants left.
 pub spec fn room_without(space: Space, leaving: [Tenant], branch: Size) -> Int {
   (space.room.get(branch) else 0)
     + leaving.sum(tenant => share_in(space.layout, tenant.spots, branch))
+}
+
+// The room that a branch would have if just those of the tenants that are below `priority` left.
+pub spec fn room_below(space: Space, tenants: [Tenant], priority: Int, branch: Size) -> Int {
+  (space.room.get(branch) else 0) + tenants.sum(tenant => {
+    if tenant.priority < priority { share_in(space.layout, tenant.spots, branch) } else { 0 }
+  })
+}
+
+// No branch at `depth` would have room for `size` if just the tenants below `priority` left.
+pub spec fn needs_priority(
+  space: Space,
+  tenants: [Tenant],
+  priority: Int,
+  size: Int,
+  depth: Int,
+) -> Bool {
+  opaque
+
+  every branch in 0..space.room.size {
+    space.layout.depth(branch) != depth or room_below(space, tenants, priority, branch) < size
+  }
 }
 
 // If these tenants left, some branch at `depth` would have room for `size`.
@@ -58,26 +82,41 @@ pub fn spare_the_rest(space: Space, suspects: [Tenant], size: Int, depth: Size) 
   claim makes_room(space, result, size, depth)
   claim every at in 0..result.size { not makes_room(space, result.without(at), size, depth) }
   claim if in_sparing_order(suspects) { in_sparing_order(result) }
+  claim if in_sparing_order(suspects) {
+    every tenant in result {
+      needs_priority(space, suspects, tenant.priority, size, depth)
+    }
+  }
 
   var trial = Trial.new(space, suspects, size, depth), leaving = List<Tenant>()
+  proof roomy_makes_room(space, trial, suspects)
   for at, suspect in suspects {
     invariant trial.size == size and trial.depth == depth and trial.roomy > 0
     invariant trial.shows(space, leaving + suspects[at..])
     invariant every tenant in leaving { suspects[..at].has(tenant) }
     invariant if in_sparing_order(suspects) { in_sparing_order(leaving) }
+    invariant if in_sparing_order(suspects) {
+      every tenant in leaving {
+        needs_priority(space, suspects, tenant.priority, size, depth)
+      }
+    }
 
     // Sparing a later suspect only takes room away, so one that had to leave still has to.
     invariant every tenant in leaving { trial.needs(space.layout, tenant) }
 
+    spec before = trial.room
     trial.change(space.layout, suspect.spots, -1)
     if trial.roomy == 0 {
       prove every room in trial.room { room < size }
+      proof priority_is_needed(space, trial, leaving, suspects, at)
       trial.change(space.layout, suspect.spots, 1)
+      prove trial.room == before
       prove trial.needs(space.layout, suspect)
       leaving.push(suspect)
     }
   }
 
+  proof roomy_makes_room(space, trial, leaving)
   leaving
 }
 
