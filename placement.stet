@@ -8,7 +8,9 @@ import ./core/fit { is_tightest, pick_spots, tightest_branch }
 import ./core/layout { Layout, outer_exists }
 import ./core/roster { Roster, Tenant }
 import ./core/space { Space, Spot, room_is_free_inside, share_in }
-import ./core/spare { in_sparing_order, makes_room, room_without }
+import ./core/spare {
+  in_sparing_order, makes_room, narrower_is_no_help, room_without, some_free_no_more,
+}
 
 pub data Request {
   name: Text,     // No other group in the tree can have this name.
@@ -359,6 +361,39 @@ internal spec fn Tree.is_after_leaving(self, earlier: Tree, names: [Text]) -> Bo
     and every branch, room in @roster.space.room {
       room == room_without(was.space, tenants_named(was, names), branch)
     }
+}
+
+// Displacing every group below `priority` wouldn't make room for the request.
+internal spec fn Tree.has_no_room_below(self, request: Request, priority: Int) -> Bool {
+  widest_depth(@levels, request.spread) is some(depth)
+    and not makes_room(@roster.space, lesser_tenants(@roster, priority), request.size, depth)
+}
+
+// These are the names of different groups, each of them below `priority`.
+internal spec fn Tree.are_below(self, names: [Text], priority: Int) -> Bool {
+  names.all_distinct(name => name) and every name in names {
+    @roster.tenants.get(name) is some(tenant) and tenant.priority < priority
+  }
+}
+
+internal proof fn still_no_room(
+  earlier: Tree,
+  tree: Tree,
+  request: Request,
+  priority: Int,
+  names: [Text],
+) {
+  require earlier.has_no_room_below(request, priority), earlier.are_below(names, priority)
+  require tree.is_after_leaving(earlier, names)
+
+  spec was = earlier.roster
+  spec depth = widest_depth(tree.levels, request.spread) else 0
+  claim every branch, room in tree.roster.space.room {
+    if tree.roster.space.layout.depth(branch) >= depth { room < request.size }
+  } by {
+    some_free_no_more(was.space, tenants_named(was, names), lesser_tenants(was, priority), branch)
+    narrower_is_no_help(was.space, lesser_tenants(was, priority), request.size, depth, branch)
+  }
 }
 
 // How many names of their paths all of a group's places must share.

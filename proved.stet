@@ -1,6 +1,6 @@
 // Rules that span several calls. This file is only here for its proofs, and users can't import it.
 
-import ./placement { Request, Tree }
+import ./placement { Request, Tree, still_no_room }
 
 // No place is given twice, either to two groups or to two members of one.
 pub proof fn no_place_is_given_twice(tree: Tree, name: Text, other_name: Text) {
@@ -26,4 +26,36 @@ pub fn follow_proposal(edit tree: Tree, request: Request) -> Bool {
   }
 
   tree.place(request) is :placed(_)
+}
+
+// Important work is never named in vain. If a proposal names a group, then no choice of groups
+// below its priority would have made room. Nor would any below the request's, after `:no_room`.
+pub fn release_lower_instead(
+  edit tree: Tree,
+  request: Request,
+  priority: Int,
+  names: [Text],
+) -> Bool {
+  claim succeeds and result
+
+  outcome = tree.place(request) catch _ { return true }
+  is_said_to_be_needed = match outcome {
+    :placed(_) => false
+    :would_displace(named) => named.any(name => tree.group(name)?.priority == priority)
+    :no_room => priority == request.priority
+  }
+
+  if not is_said_to_be_needed { return true }
+  prove (old tree).has_no_room_below(request, priority)
+  for at, name in names {
+    invariant tree.is_after_leaving(old tree, names[..at])
+    invariant (old tree).are_below(names[..at], priority)
+
+    group = tree.group(name) else return true
+    if group.priority >= priority { return true }
+    tree.release(name)
+  }
+
+  proof still_no_room(old tree, tree, request, priority, names)
+  tree.place(request) is not :placed(_)
 }
