@@ -4,7 +4,9 @@
 pub module
 
 import ./core/displace { lesser_tenants, who_must_leave }
-import ./core/fit { is_tightest, pick_spots, tightest_branch }
+import ./core/fit {
+  are_lowest_free, is_first_of_its_room, is_tightest, pick_spots, tightest_branch,
+}
 import ./core/layout { Layout, outer_exists }
 import ./core/roster { Roster, Tenant }
 import ./core/space { Space, Spot, room_is_free_inside, share_in }
@@ -193,6 +195,11 @@ pub fn Tree.place(edit self, request: Request) -> Outcome fails Problem {
       and (every place in placement.places { placement.branch.is_prefix_of(place.location) })
       and was.space.layout.find(placement.branch) is some(branch)
       and is_tightest(was.space, branch, request.size)
+      and is_first_of_its_room(was.space, branch)
+  }
+
+  claim if succeeds and result is :placed(_) {
+    are_lowest_free(was.space, @roster.tenants[request.name].spots)
   }
 
   // A group that fits in the free places is always placed.

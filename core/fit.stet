@@ -14,6 +14,25 @@ pub spec fn is_tightest(space: Space, branch: Size, size: Int) -> Bool {
   }
 }
 
+// No branch on its level that was added earlier has the same room.
+pub spec fn is_first_of_its_room(space: Space, branch: Size) -> Bool {
+  branch < space.room.size and every other in 0..branch {
+    space.layout.depth(other) != space.layout.depth(branch)
+      or space.room[other] != space.room[branch]
+  }
+}
+
+// The spots pass over no free place that has a lower number in the same location.
+pub spec fn are_lowest_free(space: Space, spots: [Spot]) -> Bool {
+  every spot in spots {
+    every lower: Spot {
+      if lower.location == spot.location and lower.number < spot.number and space.is_free(lower) {
+        spots.has(lower)
+      }
+    }
+  }
+}
+
 // Returns the tightest branch that has room for `size`, at depth `widest` or deeper.
 pub fn tightest_branch(space: Space, size: Int, widest: Size) -> Size? {
   claim if result is some(branch) {
@@ -21,6 +40,8 @@ pub fn tightest_branch(space: Space, size: Int, widest: Size) -> Size? {
   } else {
     every branch, room in space.room { space.layout.depth(branch) < widest or room < size }
   }
+
+  claim if result is some(branch) { is_first_of_its_room(space, branch) }
 
   for depth in reverse widest..space.layout.levels.size {
     if snuggest(space.room, space.layout.levels[depth], size) is some(branch) { return branch }
@@ -35,6 +56,10 @@ fn snuggest(room: [Size], branches: [Size], size: Int) -> Size? {
   claim if result is some(best) { branches.has(best) and room[best] >= size }
   claim every branch in branches {
     if room[branch] >= size { result is some(best) and room[best] <= room[branch] }
+  }
+
+  claim if result is some(best) and branches.is_sorted() {
+    every branch in branches { room[branch] != room[best] or best <= branch }
   }
 
   var best: Size? = none
@@ -58,11 +83,14 @@ pub fn pick_spots(space: Space, branch: Size, count: Size) -> List<Spot> {
     space.is_free(spot) and space.layout.is_inside(spot.location, branch)
   }
 
+  claim are_lowest_free(space, result)
+
   own = space.places[branch]
   var spots = own.first_free(min(count, own.free)).map(number => Spot { location: branch, number })
   shares = share_out(space.room, space.layout.locations[branch].parts, count - spots.size)
   for at, share in shares {
     invariant spots.size == min(count, own.free) + shares[..at].sum(done => done.count)
+    invariant are_lowest_free(space, spots)
 
     invariant every spot in spots {
       every later in at..shares.size {

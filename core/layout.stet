@@ -42,6 +42,7 @@ pub type Layout {
   claim every depth, level in @levels {
     every id in level { id < @locations.size and @locations[id].path.size == depth }
   }
+  claim every level in @levels { level.is_sorted() }
   claim every id, location in @locations { @ids.get(location.path) == id }
   claim every path, id in @ids { id < @locations.size and @locations[id].path == path }
 

@@ -34,11 +34,15 @@ pub fn Places.first_free(self, count: Size) -> List<Size> {
   claim terminates
   claim result.size == count and result.all_distinct(number => number)
   claim every number in result { @is_free(number) }
+  claim every number in result {
+    every lower in 0..number { @is_held(lower) or result.has(lower) }
+  }
 
   var numbers = List<Size>(), next = @search_from
   while numbers.size < count {
     invariant next <= @capacity and numbers.size == count_free(@taken, next)
     invariant every number in numbers { number < next and @is_free(number) }
+    invariant every lower in 0..next { @is_held(lower) or numbers.has(lower) }
     decreases @capacity - next
 
     if not @is_held(next) { numbers.push(next) }
