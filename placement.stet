@@ -86,6 +86,8 @@ pub type Tree { levels: List<Text>, roster: Roster, capacity: Size }
 // Returns a tree with no places. `levels` names its levels from the widest to the narrowest, as in
 // ["zone", "rack", "host"].
 pub fn Tree.new(levels: [Text]) -> Tree fails Problem {
+  claim terminates
+  claim never panics
   claim succeeds == levels.all_distinct(name => name)
   claim if succeeds {
     result.levels == levels and result.roster.tenants.is_empty() and every path: List<Text> {
@@ -106,6 +108,7 @@ pub fn Tree.new(levels: [Text]) -> Tree fails Problem {
 pub fn Tree.add(edit self, path: [Text], places: Int) fails Problem {
   spec was = old @roster.space
 
+  claim terminates
   claim succeeds
     == (path.size <= @levels.size
       and 0 <= places <= Size.largest() - was.total_capacity()
@@ -153,6 +156,8 @@ pub fn Tree.add(edit self, path: [Text], places: Int) fails Problem {
 pub fn Tree.room(self, path: [Text]) -> Size fails Problem {
   spec space = @roster.space
 
+  claim terminates
+  claim never panics
   claim if space.layout.find(path) is some(branch) {
     succeeds and result == space.free_inside(branch, space.places.size)
   } else {
@@ -170,6 +175,7 @@ pub fn Tree.place(edit self, request: Request) -> Outcome fails Problem {
   spec was = old @roster
   spec widest = widest_depth(old @levels, request.spread)
 
+  claim terminates
   claim fails == (request.size < 1 or was.tenants.has(request.name) or widest is none)
   claim @has_locations_of(old self)
 
@@ -265,6 +271,7 @@ pub fn Tree.place(edit self, request: Request) -> Outcome fails Problem {
 pub fn Tree.release(edit self, name: Str) fails Problem {
   spec was = old @roster
 
+  claim terminates
   claim fails == not was.tenants.has(name)
   claim if fails { identical(self, old self) }
   claim not @roster.tenants.has(name)
@@ -286,6 +293,8 @@ pub fn Tree.release(edit self, name: Str) fails Problem {
 
 // Returns the group that has this name, if it's placed.
 pub fn Tree.group(self, name: Str) -> Group? {
+  claim terminates
+  claim never panics
   claim (result is not none) == @roster.tenants.has(name)
   claim if result is some(group) {
     describes(@roster.space.layout, group, @roster.tenants[name])
@@ -298,6 +307,8 @@ pub fn Tree.group(self, name: Str) -> Group? {
 pub fn Tree.groups(self) -> List<Group> {
   spec tenants_by_name = @roster.tenants
 
+  claim terminates
+  claim never panics
   claim result.size == tenants_by_name.size
   claim every name, _ in tenants_by_name {
     any group in result { group.name == name }
@@ -320,6 +331,7 @@ pub fn Tree.groups(self) -> List<Group> {
 // Gives a group exactly the places that it lists, however they're spread. Use it for groups that
 // are already running, as when you restart or build a new tree because some locations have gone.
 pub fn Tree.restore(edit self, group: Group) fails Problem {
+  claim terminates
   claim @has_locations_of(old self)
   claim succeeds
     == (not group.places.is_empty()

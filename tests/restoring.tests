@@ -50,3 +50,13 @@ test "the last place of a huge location can be restored" {
   tree.restore(Group { name: "last", priority: 0, places: [at("r1/a", Size.largest() - 1)] })
   expect seat(edit tree, group("first", 1)) == "r1/a#0"
 }
+
+test "a tree with the most places that it can count still displaces and releases" {
+  var tree = racks([("r1/a", Size.largest() - 1), ("r2/a", 1)])
+  tree.restore(Group { name: "low", priority: 0, places: [at("r1/a", 7), at("r2/a", 0)] })
+  expect tree.place(group("all", Size.largest(), priority: 1)) == :would_displace(["low"])
+  expect tree.place(group("all", Size.largest(), 1, :within("rack"))) == :no_room
+
+  tree.release("low")
+  expect tree.room([]) == Size.largest()
+}
