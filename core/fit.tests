@@ -1,6 +1,9 @@
 import ./layout { root }
 
 fn space_with(hosts: [(Text, Text, Size)]) -> Space {
+  // Tree.add refuses to give a location places twice, and `furnish` relies on that.
+  require Set.of(hosts.map(((rack, host, _)) => (rack, host))).size == hosts.size
+
   var space = Space.new(2)
   for (rack, host, places) in hosts {
     id = space.find_or_add([rack, host])
