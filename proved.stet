@@ -46,7 +46,6 @@ pub fn release_lower_instead(
   }
 
   if not is_said_to_be_needed { return true }
-  prove (old tree).has_no_room_below(request, priority)
   for at, name in names {
     invariant tree.is_after_leaving(old tree, names[..at])
     invariant (old tree).are_below(names[..at], priority)

@@ -90,10 +90,6 @@ pub fn Space.find_or_add(edit self, path: [Text]) -> Size {
   var id: Size = root
   for depth, name in path {
     invariant id < @places.size and @layout.locations[id].path == path[..depth]
-    invariant @extends(old self, path) and @total_capacity() == (old self).total_capacity()
-    invariant every at, places in @places {
-      places.capacity == ((old @places).get(at)?.capacity else 0)
-    }
 
     id = @layout.find(path[..=depth]) else { @add_part(id, name) }
   }

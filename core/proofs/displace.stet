@@ -5,19 +5,6 @@ proof fn lesser_make_no_room(roster: Roster, limit: Int, priority: Int, size: In
   require priority <= limit
   require needs_priority(roster.space, lesser_tenants(roster, limit), priority, size, depth)
   claim not makes_room(roster.space, lesser_tenants(roster, priority), size, depth)
-
-  prove every branch in 0..roster.space.room.size {
-    room_below(roster.space, lesser_tenants(roster, limit), priority, branch)
-      == room_without(roster.space, lesser_tenants(roster, priority), branch)
-  } by {
-    below_is_lesser(roster.space, roster.tenants.values(), limit, priority, branch)
-  }
-}
-
-proof fn below_is_lesser(space: Space, tenants: [Tenant], limit: Int, priority: Int, branch: Size) {
-  require priority <= limit
-  claim room_below(space, tenants.filter(tenant => tenant.priority < limit), priority, branch)
-    == room_without(space, tenants.filter(tenant => tenant.priority < priority), branch)
 }
 
 // Clearing `cheapest` takes nothing above the priority `top`, and clearing any branch takes at

@@ -21,25 +21,10 @@ proof fn priority_is_needed(
         room_below(space, suspects, suspects[at].priority, branch) < trial.size
       }
     } by {
-      lower_come_later(space, suspects, at, branch)
-      prove trial.room[branch] < trial.size
       prove room_without(space, suspects[at + 1..], branch)
         <= room_without(space, leaving + suspects[at + 1..], branch)
     }
   }
-}
-
-proof fn lower_come_later(space: Space, suspects: [Tenant], at: Size, branch: Size) {
-  require at < suspects.size, in_sparing_order(suspects)
-
-  spec priority = suspects[at].priority
-  claim room_below(space, suspects, priority, branch)
-    <= room_without(space, suspects[at + 1..], branch)
-
-  prove every tenant in suspects[..at + 1] { tenant.priority >= priority }
-  prove room_below(space, suspects[..at + 1], priority, branch) == (space.room.get(branch) else 0)
-  prove room_below(space, suspects[at + 1..], priority, branch)
-    <= room_without(space, suspects[at + 1..], branch)
 }
 
 proof fn roomy_makes_room(space: Space, trial: Trial, leaving: [Tenant]) {
