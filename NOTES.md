@@ -9,7 +9,7 @@
   proposal, with other groups, may be smaller. Finding the smallest is a knapsack problem.
 - **Should a proposal keep to the cheapest branch?** Left as it was built: no. Each group in that
   branch is spared if the rest would clear *any* branch, so a proposal can lose more members than
-  the cheapest branch would have, though never a higher priority. The last test in
+  the cheapest branch would have, though never a higher priority. A test in
   tests/displacing.tests loses five where three would do. Sparing within the branch first would
   mend that, and would change some proposals.
 - **Does a proposal displace anyone?** Taken as no. It changes and reserves nothing, since only the
@@ -24,6 +24,8 @@
 5. My group is only named to leave for one of higher priority, and never if it could be spared.
 6. If the groups that a proposal names leave, mine fits. I'm told that there's no room only when
    displacing every lower priority wouldn't make any.
+7. My group is never named to leave if groups of a priority below mine could make the room.
+8. A location has exactly the places that I gave it, whatever is added, placed or released later.
 
 ## Other rules
 - Of two equally snug branches, the one that was added first is chosen.
@@ -32,8 +34,8 @@
   two parts with equal room, the one that was added first is chosen. Its places are listed in the
   order that they were taken.
 - In a location, the lowest free numbers are given first.
-- A proposal's highest priority is as low as it can be. Among the branches where that's so, it
-  starts from the one that would lose the fewest members, then the fewest groups, then the first.
+- Among the branches where its highest priority is as low as it can be, a proposal starts from the
+  one that would lose the fewest members, then the fewest groups, then the first.
 - The lower priorities that have a place in that branch are spared in this order: higher priority,
   then larger, then older. Each stays if the request would still fit anywhere within its spread. A
   proposal lists those that must leave in the same order.

@@ -55,22 +55,46 @@ places, a placement took about 0.15 ms, and clearing a rack among 120,000 groups
 the places that are taken use memory.
 
 ## What's proved
-These hold for every tree and request, in each call that returns.
+These hold for every tree and request. Every call ends, and `Tree.new`, `room`, `group` and `groups`
+never panic. For the other calls, the proofs cover each one that doesn't panic or run out of memory.
+
+**Locations**
+- A new tree has no places and no groups.
+- `add` gives a location exactly the places that you asked for, and every other location keeps its
+  own. It's refused only for a path that's too long, a negative count, a location that already has
+  places, or a total above 2^56.
+- `place`, `release` and `restore` leave the locations and their numbers of places as they were.
+- No place is given twice, and a place is free exactly when no group has it. `room` counts the free
+  places in a branch.
+
+**Groups**
 - A group gets a place for each member, or nothing changes. No other group is touched.
-- No place is given twice, and a place is free exactly when no group has it.
 - `place` puts a group in one branch within its spread. No branch on a narrower level had room for
-  it, and none on that level had room with less to spare.
-- A group that fits in the free places is always placed.
+  it, and none on that level had room with less to spare. Of equally snug ones, it's the one that
+  was added first. In each location, the group gets the lowest free numbers.
+- A valid request that fits in the free places within its spread is always placed.
+- `restore` accepts a group exactly when its name is unused and it lists one or more places, all
+  free and all different. The group gets just those.
+- `groups()` lists every group once, oldest first, with its priority and places.
+
+**Proposals**
 - A proposal names only lower priorities. If any one of them stayed, the group would fit nowhere
   within its spread. If you release them all and ask again, it's placed.
+- Its highest priority is as low as it can be. Whichever groups you release from below that
+  priority, the request still isn't placed.
+- It lists its groups by higher priority, then larger, then older.
 - `:no_room` means that displacing every lower priority wouldn't make room.
 
-## What's only tested
-- That `add` gives a location the places that you asked for, that `restore` accepts free places, and
-  what `groups()` lists.
-- How ties are broken, how a group is divided within its branch, and which proposal is chosen when
-  several would do. A proposal isn't always the smallest possible.
-- That calls end, and don't panic. Some indexes and sums are checked at run time.
+The claims are on the calls in placement.stet, and those that span several calls are in proved.stet.
 
-tests/model.tests checks random histories against a plain model, and test/large_tree.stet runs large
-trees.
+## What's only tested
+- Which proposal is chosen among those with the lowest highest priority: the branch that it starts
+  from, and the groups that it spares. A proposal isn't always the smallest possible.
+- How a group is divided among the parts of its branch, and the order of its places.
+- Which `Problem` a bad call fails with. A `Problem`'s wording isn't checked at all.
+- That `add`, `place`, `release` and `restore` don't panic. Some of their indexes and sums are
+  checked at run time.
+
+tests/model.tests runs random histories on a tree and on a plain model of NOTES.md, and expects the
+very same placements and proposals from both. Its trees are small, so test/large_tree.stet runs
+large ones, where it checks only that groups are placed, proposals work and groups can be restored.
