@@ -51,8 +51,8 @@ A bad call fails with a `Problem`, and changes nothing. A tree is a plain value,
 request on a copy. NOTES.md says how ties are broken, and how a proposal is chosen.
 
 `place` scans the levels that it tries, and a proposal also reads every group. On 100,000 hosts of 8
-places, a placement took about 0.15 ms, and clearing a rack among 120,000 groups about 40 ms. Only
-the places that are taken use memory.
+places, a placement took about 0.15 ms, and clearing a rack among 120,000 groups about 40 ms. Places
+that have never been taken use no memory.
 
 ## What's proved
 These hold for every tree and request. Every call ends, and `Tree.new`, `room`, `group` and `groups`

@@ -1,14 +1,22 @@
 // The places of one location, which are numbered from 0.
 
+import sorted { SortedMap }
+
+// The frontier never moves back, so no taken place is passed over again and again.
 pub type Places {
   pub readonly capacity: Size,
   pub readonly free: Size,
-  taken: Set<Size>,   // Free places aren't stored, so a large capacity costs nothing.
-  search_from: Size,  // Every place below this one is taken.
+  taken: Set<Size>,
+  frontier: Size,  // Free places from here up aren't stored, so a large capacity costs nothing.
+  gaps: SortedMap<Size, ()>,  // The free places below the frontier.
 }
   claim every number in @taken { number < @capacity }
   claim @free == count_free(@taken, @capacity)
-  claim @search_from <= @capacity and every number in 0..@search_from { @taken.has(number) }
+  claim @frontier <= @capacity and @gaps.is_valid()
+  claim every number: Size {
+    @gaps.has(number) == (number < @frontier and not @taken.has(number))
+  }
+  claim @gaps.size == count_free(@taken, @frontier)
 
 // How many of the numbers below `end` aren't taken.
 spec fn count_free(taken: Set<Size>, end: Size) -> Int {
@@ -21,7 +29,7 @@ pub fn Places.new(capacity: Size) -> Places {
   claim result.capacity == capacity and result.free == capacity
   claim every number: Size { not result.is_held(number) }
 
-  Places { capacity, free: capacity, taken: Set(), search_from: 0 }
+  Places { capacity, free: capacity, taken: Set(), frontier: 0, gaps: SortedMap.new() }
 }
 
 pub fn Places.is_held(self, number: Size) -> Bool { @taken.has(number) }
@@ -38,7 +46,12 @@ pub fn Places.first_free(self, count: Size) -> List<Size> {
     every lower in 0..number { @is_held(lower) or result.has(lower) }
   }
 
-  var numbers = List<Size>(), next = @search_from
+  var numbers = List<Size>(), next = @frontier
+  for gap in @gaps.iter() {
+    if numbers.size == count { return numbers }
+    numbers.push(gap.key)
+  }
+
   while numbers.size < count {
     invariant next <= @capacity and numbers.size == count_free(@taken, next)
     invariant every number in numbers { number < next and @is_free(number) }
@@ -62,10 +75,11 @@ pub fn Places.hold(edit self, number: Size) {
 
   @taken.add(number)
   @free -= 1
-  while @taken.has(@search_from) {
-    decreases @capacity - @search_from
+  _ = @gaps.remove(number)
+  while @taken.has(@frontier) {
+    decreases @capacity - @frontier
 
-    @search_from += 1
+    @frontier += 1
   }
 }
 
@@ -78,5 +92,5 @@ pub fn Places.vacate(edit self, number: Size) {
 
   _ = @taken.swap_remove(number)
   @free += 1
-  @search_from = min(@search_from, number)
+  if number < @frontier { _ = @gaps.put(number, ()) }
 }
