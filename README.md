@@ -56,7 +56,9 @@ that have never been taken use no memory.
 
 ## What's proved
 These hold for every tree and request. Every call ends, and `Tree.new`, `room`, `group` and `groups`
-never panic. For the other calls, the proofs cover each one that doesn't panic or run out of memory.
+never panic. In the other calls, every index is in range, and a branch's room can't overflow. The
+rules below cover each call that doesn't panic or run out of memory, and take it that Stet's own
+libraries do what they claim.
 
 **Locations**
 - A new tree has no places and no groups.
@@ -92,8 +94,8 @@ The claims are on the calls in placement.stet, and those that span several calls
   from, and the groups that it spares. A proposal isn't always the smallest possible.
 - How a group is divided among the parts of its branch, and the order of its places.
 - Which `Problem` a bad call fails with. A `Problem`'s wording isn't checked at all.
-- That `add`, `place`, `release` and `restore` don't panic. Some of their indexes and sums are
-  checked at run time.
+- That `add`, `place`, `release` and `restore` don't panic. A few counters are checked for overflow
+  at run time, and `place` uses stack for each level of the tree.
 
 tests/model.tests runs random histories on a tree and on a plain model of NOTES.md, and expects the
 very same placements and proposals from both. Its trees are small, so test/large_tree.stet runs

@@ -3,6 +3,9 @@
 
 pub module
 
+// A panic would cost the caller its tree, so indexes and sums have to be proved, here and in core/.
+must only panic explicitly
+
 import ./core/displace { lesser_tenants, who_must_leave }
 import ./core/fit {
   are_lowest_free, is_first_of_its_room, is_tightest, pick_spots, tightest_branch,

@@ -4,7 +4,8 @@ import ./layout { Layout }
 import ./roster { Roster, Tenant }
 import ./space { Space, share_in }
 import ./spare {
-  Trial, in_sparing_order, makes_room, needs_priority, room_below, room_without, spare_the_rest,
+  Trial, in_sparing_order, live_in, makes_room, needs_priority, room_below, room_without,
+  spare_the_rest,
 }
 
 part proofs/displace
@@ -58,7 +59,7 @@ pub fn who_must_leave(roster: Roster, priority: Int, size: Int, depth: Size) -> 
 // Returns those of the tenants that have a place in the branch, in the order to spare them.
 fn tenants_in(space: Space, tenants: [Tenant], branch: Size, depth: Size) -> List<Tenant> {
   proved require branch < space.room.size and space.layout.depth(branch) == depth
-  proved require tenants.all_distinct(tenant => tenant.name)
+  proved require tenants.all_distinct(tenant => tenant.name) and live_in(space, tenants)
   claim room_without(space, result, branch) == room_without(space, tenants, branch)
   claim result.all_distinct(tenant => tenant.name)
     and every tenant in result { tenants.has(tenant) }
@@ -94,7 +95,7 @@ fn right_to_stay(tenant: Tenant) -> (i128, Int, Int) {
 
 // Of the branches that have enough room in the trial, returns the first that costs least to clear.
 fn cheapest_branch(space: Space, lesser: [Tenant], trial: Trial) -> Size? {
-  proved require trial.shows(space, lesser) and trial.size > 0
+  proved require trial.shows(space, lesser) and trial.size > 0 and live_in(space, lesser)
   proved require not makes_room(space, [], trial.size, trial.depth)
   claim if result is some(branch) {
     branch < trial.room.size and trial.room[branch] >= trial.size
@@ -152,8 +153,12 @@ spec fn share_from(layout: Layout, tenants: [Tenant], priority: Int, branch: Siz
 
 // Leaves out the branches that could never have enough room.
 fn stakes_by_branch(space: Space, lesser: [Tenant], trial: Trial) -> List<List<Stake>> {
-  proved require trial.shows(space, lesser) and trial.size > 0
+  proved require trial.shows(space, lesser) and trial.size > 0 and live_in(space, lesser)
   claim result.size == trial.room.size
+  claim every list in result {
+    every stake in list { stake.tenant < lesser.size }
+  }
+
   claim every branch, room in trial.room {
     room < trial.size or every priority: Int {
       staked_from(lesser, result[branch], priority)
@@ -164,6 +169,10 @@ fn stakes_by_branch(space: Space, lesser: [Tenant], trial: Trial) -> List<List<S
   var stakes = List.filled(trial.room.size, List<Stake>())
   for at, tenant in lesser {
     invariant stakes.size == trial.room.size
+    invariant every list in stakes {
+      every stake in list { stake.tenant < lesser.size }
+    }
+
     invariant every branch, room in trial.room {
       room < trial.size or every priority: Int {
         staked_from(lesser, stakes[branch], priority)
@@ -173,6 +182,10 @@ fn stakes_by_branch(space: Space, lesser: [Tenant], trial: Trial) -> List<List<S
 
     for done, spot in tenant.spots {
       invariant stakes.size == trial.room.size
+      invariant every list in stakes {
+        every stake in list { stake.tenant < lesser.size }
+      }
+
       invariant every branch, room in trial.room {
         room < trial.size or every priority: Int {
           staked_from(lesser, stakes[branch], priority)
@@ -200,13 +213,13 @@ fn stakes_by_branch(space: Space, lesser: [Tenant], trial: Trial) -> List<List<S
 }
 
 // Costs compare field by field. A group leaves whole, so `members` counts those outside the branch.
-data Cost { top_priority: Int, members: Int, groups: Int }
+data Cost { top_priority: Int, members: i128, groups: Int }
 
 Cost is Ordered
 
 // `surplus` is the number of places that would be left over if every lesser tenant left.
 fn cost_to_clear(lesser: [Tenant], stakes: [Stake], surplus: Int) -> Cost {
-  proved require surplus >= 0
+  proved require surplus >= 0 and every stake in stakes { stake.tenant < lesser.size }
 
   // A priority is lost only if the surplus doesn't cover it and all those above it.
   claim every priority: Int {

@@ -79,6 +79,7 @@ pub fn Layout.find(self, path: [Text]) -> Size? {
 
 // Returns the branch at `depth` that a location is in, or none if its path is shorter than that.
 pub fn Layout.branch_at(self, id: Size, depth: Size) -> Size? {
+  proved require id < @locations.size
   claim if result is some(branch) { branch < @locations.size }
   claim every branch in 0..@locations.size {
     (result == branch) == (@depth(branch) == depth and @is_inside(id, branch))

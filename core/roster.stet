@@ -52,6 +52,7 @@ pub fn Roster.new(max_depth: Size) -> Roster {
 // Gives places to a location that has none yet, and adds it if it's new.
 pub fn Roster.add_location(edit self, path: [Text], capacity: Size) {
   proved require path.size < @space.layout.levels.size
+  proved require @space.total_capacity() + capacity <= Size.largest()
   proved require every id, location in @space.layout.locations {
     location.path != path or @space.places[id].capacity == 0
   }

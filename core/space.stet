@@ -19,6 +19,7 @@ pub type Space {
   claim every id, location in @layout.locations {
     @room[id] == @places[id].free + room_in(@room, location.parts)
   }
+  claim @places.sum(places => places.capacity) <= Size.largest()
 
 pub spec fn room_in(room: [Size], branches: [Size]) -> Int {
   branches.sum(branch => room.get(branch) else 0)
@@ -114,12 +115,17 @@ fn Space.add_part(edit self, parent: Size, name: Str) -> Size {
 
   @places.push(Places.new(0))
   @room.push(0)
+  prove every location in @layout.locations {
+    room_in(@room, location.parts) == room_in(old @room, location.parts)
+  }
+
   @layout.add_part(parent, name)
 }
 
 // Gives places to a location that has none yet.
 pub fn Space.furnish(edit self, id: Size, capacity: Size) {
   proved require id < @places.size and @places[id].capacity == 0
+  proved require @total_capacity() + capacity <= Size.largest()
   claim identical(@layout, old @layout)
   claim every spot: Spot { @is_held(spot) == (old self).is_held(spot) }
   claim @total_capacity() == (old self).total_capacity() + capacity
@@ -127,6 +133,7 @@ pub fn Space.furnish(edit self, id: Size, capacity: Size) {
     places.capacity == if other == id { capacity } else { (old @places)[other].capacity }
   }
 
+  proof room_is_within_capacity(self, id)
   @places[id] = Places.new(capacity)
   change_room(edit @room, @layout, id, capacity)
 }
@@ -144,6 +151,7 @@ pub fn Space.hold(edit self, spots: [Spot]) {
       @is_held(other) == ((old self).is_held(other) or spots[..at].has(other))
     }
 
+    proof room_is_within_capacity(self, spot.location)
     @places[spot.location].hold(spot.number)
     change_room(edit @room, @layout, spot.location, -1)
   }
@@ -167,6 +175,7 @@ pub fn Space.vacate(edit self, spots: [Spot]) {
       @room[branch] == was + share_in(@layout, spots[..at], branch)
     }
 
+    proof room_is_within_capacity(self, spot.location)
     @places[spot.location].vacate(spot.number)
     change_room(edit @room, @layout, spot.location, 1)
   }
@@ -175,6 +184,10 @@ pub fn Space.vacate(edit self, spots: [Spot]) {
 // Records that the location `id` has gained or lost free places, in each branch that has it inside.
 fn change_room(edit room: List<Size>, layout: Layout, id: Size, change: Int) {
   proved require room.size == layout.locations.size and id < room.size
+  proved require every branch in layout.locations[id].lineage {
+    0 <= room[branch] + change <= Size.largest()
+  }
+
   claim room.size == old room.size
   claim every branch, was in old room {
     room[branch] == was + if layout.is_inside(id, branch) { change } else { 0 }

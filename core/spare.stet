@@ -6,6 +6,13 @@ import ./space { Space, Spot, outer_has_more_room, share_in }
 
 part proofs/spare
 
+// All of the tenants' places are in locations that the space has.
+pub spec fn live_in(space: Space, tenants: [Tenant]) -> Bool {
+  every tenant in tenants {
+    every spot in tenant.spots { spot.location < space.room.size }
+  }
+}
+
 // The room that a branch would have if these tenants left.
 pub spec fn room_without(space: Space, leaving: [Tenant], branch: Size) -> Int {
   (space.room.get(branch) else 0)
@@ -76,7 +83,7 @@ spec fn may_precede(tenant: Tenant, other: Tenant) -> Bool {
 // Returns the suspects that have to leave. It gives each a chance to stay, in their order.
 pub fn spare_the_rest(space: Space, suspects: [Tenant], size: Int, depth: Size) -> List<Tenant> {
   proved require size > 0 and makes_room(space, suspects, size, depth)
-  proved require suspects.all_distinct(tenant => tenant.name)
+  proved require suspects.all_distinct(tenant => tenant.name) and live_in(space, suspects)
   claim result.all_distinct(tenant => tenant.name)
     and every tenant in result { suspects.has(tenant) }
   claim makes_room(space, result, size, depth)
@@ -145,6 +152,7 @@ spec fn Trial.needs(self, layout: Layout, tenant: Tenant) -> Bool {
 }
 
 pub fn Trial.new(space: Space, leaving: [Tenant], size: Int, depth: Size) -> Trial {
+  proved require live_in(space, leaving)
   claim result.size == size and result.depth == depth and result.shows(space, leaving)
 
   room = List.filled_by(space.room.size, branch => {
@@ -164,6 +172,7 @@ pub fn Trial.new(space: Space, leaving: [Tenant], size: Int, depth: Size) -> Tri
 // Counts the spots as free if `change` is 1, or as taken again if it's -1.
 fn Trial.change(edit self, layout: Layout, spots: [Spot], change: Int) {
   proved require @room.size == layout.locations.size and (change == 1 or change == -1)
+  proved require every spot in spots { spot.location < layout.locations.size }
   claim @size == old @size and @depth == old @depth and @room.size == old @room.size
   claim every branch, was in old @room {
     @room[branch]
@@ -173,7 +182,8 @@ fn Trial.change(edit self, layout: Layout, spots: [Spot], change: Int) {
 
   for spot in spots {
     branch = layout.branch_at(spot.location, @depth) else continue
-    @roomy += Int(@room[branch] + change >= @size) - Int(@room[branch] >= @size)
-    @room[branch] += change
+    room = @room[branch].checked_add(change) else panic("a tree has at most 2^56 places")
+    @roomy += Int(room >= @size) - Int(@room[branch] >= @size)
+    @room[branch] = room
   }
 }

@@ -78,3 +78,31 @@ pub proof fn outer_has_more_room(space: Space, inner: Size, outer: Size) {
     if space.layout.is_inside(id, inner) { space.layout.is_inside(id, outer) }
   }
 }
+
+// A branch has the free places of each location inside it, and lacks the taken ones.
+proof fn room_is_within_capacity(space: Space, id: Size) {
+  require id < space.room.size
+
+  spec own = space.places[id]
+  claim every branch in space.layout.locations[id].lineage {
+    own.free <= space.room[branch] <= space.total_capacity() - (own.capacity - own.free)
+  } by {
+    room_is_free_inside(space, branch)
+    free_inside_is_within_capacity(space, id, branch, space.room.size)
+  }
+}
+
+proof fn free_inside_is_within_capacity(space: Space, id: Size, branch: Size, end: Size) {
+  require space.layout.is_inside(id, branch), end <= space.room.size
+  decreases end
+
+  spec own = space.places[id]
+  spec capacity = space.places[..end].sum(places => places.capacity)
+  claim if id < end {
+    own.free <= space.free_inside(branch, end) <= capacity - (own.capacity - own.free)
+  } else {
+    space.free_inside(branch, end) <= capacity
+  }
+
+  if end > 0 { free_inside_is_within_capacity(space, id, branch, end - 1) }
+}
