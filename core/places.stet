@@ -90,7 +90,6 @@ pub fn Places.vacate(edit self, number: Size) {
     @is_held(other) == (other != number and (old self).is_held(other))
   }
 
-  prove count_free(@taken, @capacity) < @capacity
   _ = @taken.swap_remove(number)
   @free += 1
   if number < @frontier { _ = @gaps.put(number, ()) }

@@ -171,6 +171,7 @@ pub fn Space.vacate(edit self, spots: [Spot]) {
       @is_held(other) == ((old self).is_held(other) and not spots[..at].has(other))
     }
 
+    // Each branch has got back its share of the spots that are done.
     invariant every branch, was in old @room {
       @room[branch] == was + share_in(@layout, spots[..at], branch)
     }
