@@ -93,7 +93,7 @@ The claims are on the calls in placement.stet, and those that span several calls
 - Which proposal is chosen among those with the lowest highest priority: the branch that it starts
   from, and the groups that it spares. A proposal isn't always the smallest possible.
 - How a group is divided among the parts of its branch, and the order of its places.
-- Which `Problem` a bad call fails with. A `Problem`'s wording isn't checked at all.
+- Which `Problem` a bad call fails with, and its wording.
 - That `add`, `place`, `release` and `restore` don't panic. A few counters are checked for overflow
   at run time, and `place` uses stack for each level of the tree.
 
