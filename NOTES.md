@@ -1,17 +1,23 @@
 # Notes
 
 ## Open questions about the spec
-- **Is a tighter branch worth displacing for?** Taken as no. A group that fits within its spread in
-  the free places displaces nobody, and a proposal asks only for enough to fit within that spread,
-  since anyone more "could be spared". The group then goes in the tightest branch that is free.
 - **Does "none that could be spared" mean the fewest possible?** Taken as no: it means that if any
   one of the named groups stayed, the new group would fit nowhere within its spread. Another
-  proposal, with other groups, may be smaller. Finding the smallest is a knapsack problem.
-- **Should a proposal keep to the cheapest branch?** Left as it was built: no. Each group in that
-  branch is spared if the rest would clear *any* branch, so a proposal can lose more members than
-  the cheapest branch would have, though never a higher priority. A test in
-  tests/displacing.tests loses five where three would do. Sparing within the branch first would
-  mend that, and would change some proposals.
+  proposal may lose far fewer members. Larger groups are spared first, so 100 groups of 99, each
+  with one member on a host, are all named where that host's one group of 100 would do. That's an
+  extreme: in random histories, one smaller group would have done for 72 of 20,277 proposals. The
+  alternative is to search for the fewest members. That's a knapsack problem, whose time grows with
+  a branch's groups times the size asked for.
+- **Should a proposal keep to the cheapest branch?** Taken as no. Each group in that branch is
+  spared if the rest would clear *any* branch, so a proposal can lose more members than the cheapest
+  branch would have, though never a higher priority. It too can lose 9,900 where 100 would do. The
+  alternative is to spare within the branch first. In random histories that changed 25 of 242,454
+  proposals: two lost fewer members, and none lost more. It wouldn't help with the question above.
+- **Is a tighter branch worth displacing for?** Taken as no. A group that fits within its spread in
+  the free places displaces nobody, and a proposal asks only for enough to fit within that spread,
+  since anyone more "could be spared". The group then goes in the tightest branch that is free. So
+  it can end up on two hosts where losing just as many members would have cleared one. The
+  alternative is to prefer a narrower branch whenever it costs no more.
 - **Does a proposal displace anyone?** Taken as no. It changes and reserves nothing, since only the
   caller can make a group leave.
 

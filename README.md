@@ -50,9 +50,10 @@ the request again. demo/main.stet does that: run it with `stet run demo/main.ste
 A bad call fails with a `Problem`, and changes nothing. A tree is a plain value, so you can try a
 request on a copy. NOTES.md says how ties are broken, and how a proposal is chosen.
 
-`place` scans the levels that it tries, and a proposal also reads every group. On 100,000 hosts of 8
-places, a placement took about 0.15 ms, and clearing a rack among 120,000 groups about 40 ms. Places
-that have never been taken use no memory.
+`place` scans the levels that it tries, and reads every group if the request doesn't fit. On 100,000
+hosts of 8 places, a placement took about 0.15 ms, and clearing a rack among 120,000 groups about
+40 ms. Places that have never been taken use no memory. But each member does, about 75 bytes and a
+copy of its path, so limit a size that comes from outside if your locations are huge.
 
 ## What's proved
 These hold for every tree and request. Every call ends, and `Tree.new`, `room`, `group` and `groups`
@@ -91,9 +92,11 @@ The claims are on the calls in placement.stet, and those that span several calls
 
 ## What's only tested
 - Which proposal is chosen among those with the lowest highest priority: the branch that it starts
-  from, and the groups that it spares. A proposal isn't always the smallest possible.
+  from, and the groups that it spares. A proposal isn't always the smallest possible, and can lose
+  many times the members of another. NOTES.md has examples.
 - How a group is divided among the parts of its branch, and the order of its places.
 - Which `Problem` a bad call fails with, and its wording.
+- That giving out a released place is quick, however many places its location has taken.
 - That `add`, `place`, `release` and `restore` don't panic. A few counters are checked for overflow
   at run time, and `place` uses stack for each level of the tree.
 

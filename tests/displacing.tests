@@ -104,3 +104,24 @@ test "a group in the cheapest branch is spared if the rest of its groups can cle
   // This loses five members, where "large" alone would lose three. NOTES.md asks about that.
   expect leavers(edit tree, 3) == ["wide", "pair"]
 }
+
+test "a larger group is spared even if the smaller ones that leave have more members in all" {
+  var tree = full_hosts([[("five", 5, 1), ("four", 4, 1), ("other four", 4, 1)]])
+
+  // This loses eight members, where "five" alone would lose five. NOTES.md asks about that.
+  expect leavers(edit tree, 5) == ["four", "other four"]
+}
+
+test "a proposal makes room within the spread, and no tighter" {
+  var tree = racks([("r1/a", 2), ("r1/b", 2)])
+  for age, place in [at("r1/a", 0), at("r1/b", 0), at("r1/a", 1), at("r1/b", 1)] {
+    tree.restore(Group { name: "single {age}", priority: 1, places: [place] })
+  }
+
+  request = group("new", 2, 9, :within("rack"))
+  expect tree.place(request) == :would_displace(["single 2", "single 3"])
+
+  // Losing two others would have put it on one host. NOTES.md asks about that.
+  for name in ["single 2", "single 3"] { tree.release(name) }
+  expect seat(edit tree, request) == "r1/a#1 r1/b#1"
+}
