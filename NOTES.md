@@ -1,25 +1,7 @@
 # Notes
 
 ## Open questions about the spec
-- **Does "none that could be spared" mean the fewest possible?** Taken as no: it means that if any
-  one of the named groups stayed, the new group would fit nowhere within its spread. Another
-  proposal may lose far fewer members. Larger groups are spared first, so 100 groups of 99, each
-  with one member on a host, are all named where that host's one group of 100 would do. That's an
-  extreme: in random histories, one smaller group would have done for 72 of 20,277 proposals. The
-  alternative is to search for the fewest members. That's a knapsack problem, whose time grows with
-  a branch's groups times the size asked for.
-- **Should a proposal keep to the cheapest branch?** Taken as no. Each group in that branch is
-  spared if the rest would clear *any* branch, so a proposal can lose more members than the cheapest
-  branch would have, though never a higher priority. It too can lose 9,900 where 100 would do. The
-  alternative is to spare within the branch first. In random histories that changed 25 of 242,454
-  proposals: two lost fewer members, and none lost more. It wouldn't help with the question above.
-- **Is a tighter branch worth displacing for?** Taken as no. A group that fits within its spread in
-  the free places displaces nobody, and a proposal asks only for enough to fit within that spread,
-  since anyone more "could be spared". The group then goes in the tightest branch that is free. So
-  it can end up on two hosts where losing just as many members would have cleared one. The
-  alternative is to prefer a narrower branch whenever it costs no more.
-- **Does a proposal displace anyone?** Taken as no. It changes and reserves nothing, since only the
-  caller can make a group leave.
+None.
 
 ## Rules that must always hold
 1. My group gets a place for every member, or nothing changes.
@@ -32,6 +14,8 @@
    displacing every lower priority wouldn't make any.
 7. My group is never named to leave if groups of a priority below mine could make the room.
 8. A location has exactly the places that I gave it, whatever is added, placed or released later.
+9. A proposal never loses more members than one group has, if that group's leaving alone would make
+   the room and its priority is no higher than the proposal's highest.
 
 ## Other rules
 - Of two equally snug branches, the one that was added first is chosen.
@@ -40,11 +24,27 @@
   two parts with equal room, the one that was added first is chosen. Its places are listed in the
   order that they were taken.
 - In a location, the lowest free numbers are given first.
-- Among the branches where its highest priority is as low as it can be, a proposal starts from the
-  one that would lose the fewest members, then the fewest groups, then the first.
-- The lower priorities that have a place in that branch are spared in this order: higher priority,
-  then larger, then older. Each stays if the request would still fit anywhere within its spread. A
-  proposal lists those that must leave in the same order.
+- A proposal is chosen in five steps. *Sparing order* is higher priority, then larger, then older.
+  1. Consider every branch on the spread's level, or on a narrower one, that would hold the request
+     if all lower priorities left. For a request that may go anywhere, the whole tree is one.
+  2. Each such branch has a list. Take the lower-priority groups with a place in it, in sparing
+     order. Each stays if the request would still fit in that same branch. The rest are the list.
+  3. If one group's leaving alone would make the room in that branch, its priority is no higher than
+     the list's highest, and it has fewer members than the list has in all, then that group alone is
+     the branch's list. Of several such groups, take the smallest, then the newest.
+  4. Choose the list whose highest priority is lowest. Then the one that loses the fewest members,
+     counting those outside the branch. Then the one whose branch is on the narrowest level. Then
+     the one with the fewest groups. Then the one whose branch was added first.
+  5. Go through the chosen list once more in sparing order. Each group stays if the request would
+     still fit somewhere within its spread. The rest are the proposal, in sparing order.
+- "None that could be spared" means that if any one of the named groups stayed, the request would
+  fit nowhere within its spread. It doesn't mean the fewest members possible, and there's no search
+  beyond step 3.
+- Closeness only breaks ties. A request that fits in the free places within its spread displaces
+  nobody, and a narrower branch is never worth one more member or a higher priority.
+- A proposal changes and reserves nothing.
+- A proposal may take longer in step with the number of levels within its spread, but not with
+  branches times groups. On 20,000 full hosts with 40,000 groups, it takes tens of milliseconds.
 - A displaced group leaves whole, with its members in other branches, and isn't placed elsewhere.
 - A restored group counts as new, so restore groups in the order that `groups()` gave them.
 - A location gets its places once. Adding it again fails, unless it had none.
