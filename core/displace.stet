@@ -42,50 +42,8 @@ pub fn who_must_leave(roster: Roster, priority: Int, size: Int, depth: Size) -> 
   var lesser = roster.tenants.values()
   lesser.retain(tenant => tenant.priority < priority)
 
-  branch = try cheapest_branch(space, lesser, Trial.new(space, lesser, size, depth))
-  suspects = tenants_in(space, lesser, branch, depth)
-  prove room_without(space, suspects, branch) >= size
-  leaving = spare_the_rest(space, suspects, size, depth)
-  prove every tenant in leaving {
-    not makes_room(space, lesser_tenants(roster, tenant.priority), size, depth)
-  } by {
-    prove room_below(space, lesser, tenant.priority, branch) < size
-    lesser_make_no_room(roster, priority, tenant.priority, size, depth)
-  }
-
-  leaving
-}
-
-// Returns those of the tenants that have a place in the branch, in the order to spare them.
-fn tenants_in(space: Space, tenants: [Tenant], branch: Size, depth: Size) -> List<Tenant> {
-  proved require branch < space.room.size and space.layout.depth(branch) == depth
-  proved require tenants.all_distinct(tenant => tenant.name) and live_in(space, tenants)
-  claim room_without(space, result, branch) == room_without(space, tenants, branch)
-  claim result.all_distinct(tenant => tenant.name)
-    and every tenant in result { tenants.has(tenant) }
-  claim in_sparing_order(result)
-  claim every priority: Int {
-    room_below(space, result, priority, branch) == room_below(space, tenants, priority, branch)
-  }
-
-  var inside = List<Tenant>()
-  for at, tenant in tenants {
-    invariant room_without(space, inside, branch) == room_without(space, tenants[..at], branch)
-    invariant every priority: Int {
-      room_below(space, inside, priority, branch)
-        == room_below(space, tenants[..at], priority, branch)
-    }
-
-    invariant inside.all_distinct(each => each.name)
-      and every each in inside { tenants[..at].has(each) }
-
-    if tenant.spots.any(spot => space.layout.branch_at(spot.location, depth) == branch) {
-      inside.push(tenant)
-    }
-  }
-
-  inside.sort_by(tenant => right_to_stay(tenant))
-  inside
+  cheapest = try cheapest_plan(space, lesser, size, depth)
+  spare_the_rest(space, cheapest.leaving.map(stake => lesser[stake.tenant]), size, depth)
 }
 
 // A tenant with a lower key is spared sooner: the more important, then the larger, then the older.
@@ -93,38 +51,22 @@ fn right_to_stay(tenant: Tenant) -> (i128, Int, Int) {
   (-i128(tenant.priority), -tenant.spots.size, tenant.arrival)
 }
 
-// Of the branches that have enough room in the trial, returns the first that costs least to clear.
-fn cheapest_branch(space: Space, lesser: [Tenant], trial: Trial) -> Size? {
-  proved require trial.shows(space, lesser) and trial.size > 0 and live_in(space, lesser)
-  proved require not makes_room(space, [], trial.size, trial.depth)
-  claim if result is some(branch) {
-    branch < trial.room.size and trial.room[branch] >= trial.size
-  } else {
-    every room in trial.room { room < trial.size }
-  }
+// Of the branches at `depth` that could have room for `size`, returns the plan for the first that
+// costs least to clear.
+fn cheapest_plan(space: Space, lesser: [Tenant], size: Int, depth: Size) -> Plan? {
+  proved require size > 0 and live_in(space, lesser)
 
-  // If the tenants below some priority could clear any branch, they could clear this one.
-  claim if result is some(branch) {
-    every priority: Int {
-      room_below(space, lesser, priority, branch) >= trial.size
-        or needs_priority(space, lesser, priority, trial.size, trial.depth)
-    }
-  }
-
+  trial = Trial.new(space, lesser, size, depth)
   stakes = stakes_by_branch(space, lesser, trial)
-  var roomy = List<Size>()
+  var cheapest: Plan? = none
   for branch, room in trial.room {
-    invariant every each in roomy { each < branch and trial.room[each] >= trial.size }
-    invariant every each in 0..branch { trial.room[each] < trial.size or roomy.has(each) }
+    if room < size { continue }
 
-    if room >= trial.size { roomy.push(branch) }
+    plan = plan_of(lesser, not_spared(lesser, stakes[branch], room - size))
+    if cheapest is some(so_far) and so_far.cost <= plan.cost { continue }
+    cheapest = plan
   }
 
-  cheapest = try roomy.min_by(
-    branch => cost_to_clear(lesser, stakes[branch], trial.room[branch] - trial.size)
-  )
-  spec top = cost_to_clear(lesser, stakes[cheapest], trial.room[cheapest] - trial.size).top_priority
-  proof lowest_top(space, lesser, trial, cheapest, top)
   cheapest
 }
 
@@ -212,46 +154,36 @@ fn stakes_by_branch(space: Space, lesser: [Tenant], trial: Trial) -> List<List<S
   stakes
 }
 
+// Gives each tenant in a branch its chance to stay, and returns those that can't, in that order.
+// `surplus` is the number of places that would be left over if they all left.
+fn not_spared(lesser: [Tenant], stakes: [Stake], surplus: Int) -> List<Stake> {
+  proved require surplus >= 0 and every stake in stakes { stake.tenant < lesser.size }
+
+  var leaving = List<Stake>(), left_over = surplus
+  for stake in stakes.sorted_by(stake => right_to_stay(lesser[stake.tenant])) {
+    if stake.places <= left_over { left_over -= stake.places } else { leaving.push(stake) }
+  }
+
+  leaving
+}
+
+// Who would leave to make the room in one branch, in sparing order.
+data Plan { leaving: List<Stake>, cost: Cost }
+
 // Costs compare field by field. A group leaves whole, so `members` counts those outside the branch.
 data Cost { top_priority: Int, members: i128, groups: Int }
 
 Cost is Ordered
 
-// `surplus` is the number of places that would be left over if every lesser tenant left.
-fn cost_to_clear(lesser: [Tenant], stakes: [Stake], surplus: Int) -> Cost {
-  proved require surplus >= 0 and every stake in stakes { stake.tenant < lesser.size }
+fn plan_of(lesser: [Tenant], take leaving: List<Stake>) -> Plan {
+  proved require every stake in leaving { stake.tenant < lesser.size }
 
-  // A priority is lost only if the surplus doesn't cover it and all those above it.
-  claim every priority: Int {
-    priority == Int.min_value()
-      or (result.top_priority < priority) == (staked_from(lesser, stakes, priority) <= surplus)
-  }
-
-  var cost = Cost { top_priority: Int.min_value(), members: 0, groups: 0 }, left_over = surplus
-  in_order = stakes.sorted_by(stake => right_to_stay(lesser[stake.tenant]))
-  for at, stake in in_order {
-    invariant left_over >= 0
-    invariant every priority: Int {
-      priority == Int.min_value()
-        or (cost.top_priority < priority)
-          == (staked_from(lesser, in_order[..at], priority) <= surplus)
-    }
-
-    invariant left_over == surplus - in_order[..at].sum(each => each.places)
-      or every later in at..in_order.size {
-        lesser[in_order[later].tenant].priority <= cost.top_priority
-      }
-
-    if stake.places <= left_over {
-      left_over -= stake.places
-      continue
-    }
-
+  var cost = Cost { top_priority: Int.min_value(), members: 0, groups: leaving.size }
+  for stake in leaving {
     tenant = lesser[stake.tenant]
     cost.top_priority = max(cost.top_priority, tenant.priority)
     cost.members += tenant.spots.size
-    cost.groups += 1
   }
 
-  cost
+  Plan { leaving, cost }
 }

@@ -1,5 +1,5 @@
-import placement { Group, Place, Tree }
-import ./helpers { at, group, racks, seat }
+import placement { Group, Tree }
+import ./helpers { at, group, put, racks, seat }
 
 // Fills hosts in order, each with groups that are given by name, size and priority.
 fn full_hosts(hosts: [List<(Text, Int, Int)>]) -> Tree {
@@ -93,16 +93,12 @@ test "a proposal lists the higher priority first, then the larger, then the olde
   expect leavers(edit tree, 7) == ["large", "older", "newer", "low"]
 }
 
-test "a group in the cheapest branch is spared if the rest of its groups can clear another" {
+test "groups are spared within the cheapest branch, before any other is looked at" {
   var tree = racks([("r1/a", 5), ("r1/b", 3)])
-  large: List<Place> = [at("r1/a", 0), at("r1/a", 1), at("r1/a", 2)]
-  wide: List<Place> = [at("r1/a", 3), at("r1/b", 0), at("r1/b", 1)]
-  tree.restore(Group { name: "large", priority: 1, places: large })
-  tree.restore(Group { name: "wide", priority: 1, places: wide })
-  tree.restore(Group { name: "pair", priority: 1, places: [at("r1/a", 4), at("r1/b", 2)] })
-
-  // This loses five members, where "large" alone would lose three. NOTES.md asks about that.
-  expect leavers(edit tree, 3) == ["wide", "pair"]
+  put(edit tree, "large", "r1/a#0 r1/a#1 r1/a#2")
+  put(edit tree, "wide", "r1/a#3 r1/b#0 r1/b#1")
+  put(edit tree, "pair", "r1/a#4 r1/b#2")
+  expect leavers(edit tree, 3) == ["large"]
 }
 
 test "a larger group is spared even if the smaller ones that leave have more members in all" {

@@ -1,4 +1,4 @@
-import placement { Outcome, Place, Request, Spread, Tree }
+import placement { Group, Outcome, Place, Request, Spread, Tree }
 
 // Returns a tree of racks and hosts, from paths such as "r1/a" and their numbers of places.
 pub fn racks(locations: [(Text, Int)]) -> Tree {
@@ -23,4 +23,14 @@ pub fn shown(places: [Place]) -> Text {
 pub fn seat(edit tree: Tree, request: Request) -> ignorable Text {
   :placed(placement) = tree.place(request) else panic("{request.name} wasn't placed")
   shown(placement.places)
+}
+
+// Restores a group to places that are written as `shown` writes them.
+pub fn put(edit tree: Tree, name: Str, places: Str, priority: Int = 1) {
+  parsed = places.words().map(word => {
+    (path, number) = word.cut('#')
+    at(path, number?.to_int() else panic("{word} has no number"))
+  })
+
+  tree.restore(Group { name, priority, places: parsed })
 }

@@ -129,14 +129,23 @@ fn Model.proposal(self, request: Request) -> List<Text> {
   })
 
   cheapest = branches.min_by(branch => {
-    lost = not_spared(lesser, names => inside(@free(names), branch).size >= request.size)
-    top = lost.map(group => group.priority).max() else never
-    (top, lost.sum(group => group.places.size), lost.size)
+    lost = @list_for(lesser, branch, request.size)
+    (top_priority(lost), members(lost), lost.size)
   }) else never
 
-  suspects = lesser.filter(group => not inside(group.places, cheapest).is_empty())
-  not_spared(suspects, names => @fits(request, names)).map(group => group.name)
+  chosen = @list_for(lesser, cheapest, request.size)
+  not_spared(chosen, names => @fits(request, names)).map(group => group.name)
 }
+
+// A branch's list, from the lower-priority groups in sparing order.
+fn Model.list_for(self, lesser: [Group], branch: [Text], size: Int) -> List<Group> {
+  present = lesser.filter(group => not inside(group.places, branch).is_empty())
+  not_spared(present, names => inside(@free(names), branch).size >= size)
+}
+
+fn top_priority(groups: [Group]) -> Int { groups.map(group => group.priority).max() else never }
+
+fn members(groups: [Group]) -> Int { groups.sum(group => group.places.size) }
 
 type Both { tree: Tree, model: Model = Model {}, requests: Int = 0, proposals: Int = 0 }
 
