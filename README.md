@@ -50,6 +50,12 @@ the request again. demo/main.stet does that: run it with `stet run demo/main.ste
 A bad call fails with a `Problem`, and changes nothing. A tree is a plain value, so you can try a
 request on a copy. NOTES.md says how ties are broken, and how a proposal is chosen.
 
+A proposal names no group that could be spared, but that doesn't mean the fewest members possible.
+`place` looks for one group that would do instead, and not for a better choice of two or more. If a
+host is full with groups of 4, 3, 3 and 1, at one priority, a request for 5 names both groups of 3,
+though the 4 and the 1 would do. The gap can be wide. If a full host has a group of 100, and one
+member of each of 101 groups of 99, a request for 101 there loses 9,999 members where 199 would do.
+
 `place` scans the levels that it tries, and reads every group if the request doesn't fit. On 100,000
 hosts of 8 places, a placement took about 0.15 ms, and clearing a rack among 120,000 groups about
 40 ms. Places that have never been taken use no memory. But each member does, about 75 bytes and a
@@ -92,8 +98,7 @@ The claims are on the calls in placement.stet, and those that span several calls
 
 ## What's only tested
 - Which proposal is chosen among those with the lowest highest priority: the branch that it starts
-  from, and the groups that it spares. A proposal isn't always the smallest possible, and can lose
-  many times the members of another. NOTES.md has examples.
+  from, and the groups that it spares.
 - How a group is divided among the parts of its branch, and the order of its places.
 - Which `Problem` a bad call fails with, and its wording.
 - That giving out a released place is quick, however many places its location has taken.

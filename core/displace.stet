@@ -62,7 +62,7 @@ fn cheapest_plan(space: Space, lesser: [Tenant], size: Int, depth: Size) -> Plan
   for branch, room in trial.room {
     if room < size { continue }
 
-    plan = plan_of(lesser, not_spared(lesser, stakes[branch], room - size))
+    plan = plan_for_branch(lesser, stakes[branch], size - space.room[branch], room - size)
     if cheapest is some(so_far) and so_far.cost <= plan.cost { continue }
     cheapest = plan
   }
@@ -154,8 +154,28 @@ fn stakes_by_branch(space: Space, lesser: [Tenant], trial: Trial) -> List<List<S
   stakes
 }
 
+// Plans for a branch that lacks `shortfall` places, and would have `surplus` left over if all its
+// lesser tenants left.
+fn plan_for_branch(lesser: [Tenant], stakes: [Stake], shortfall: Int, surplus: Int) -> Plan {
+  proved require surplus >= 0 and every stake in stakes { stake.tenant < lesser.size }
+
+  plan = plan_of(lesser, not_spared(lesser, stakes, surplus))
+
+  // Larger tenants are spared first, so one of them may have fewer members than all that weren't.
+  enough_alone = stakes.filter(stake => {
+    tenant = lesser[stake.tenant]
+    stake.places >= shortfall
+      and tenant.priority <= plan.cost.top_priority
+      and tenant.spots.size < plan.cost.members
+  })
+
+  smallest = enough_alone.min_by(
+    stake => (lesser[stake.tenant].spots.size, -i128(lesser[stake.tenant].arrival))
+  ) else return plan
+  plan_of(lesser, [smallest])
+}
+
 // Gives each tenant in a branch its chance to stay, and returns those that can't, in that order.
-// `surplus` is the number of places that would be left over if they all left.
 fn not_spared(lesser: [Tenant], stakes: [Stake], surplus: Int) -> List<Stake> {
   proved require surplus >= 0 and every stake in stakes { stake.tenant < lesser.size }
 

@@ -13,7 +13,7 @@ fn full_hosts(hosts: [List<(Text, Int, Int)>]) -> Tree {
 }
 
 fn leavers(edit tree: Tree, size: Int) -> List<Text> {
-  :would_displace(names) = tree.place(group("new", size, 9, :within("host"))) else return []
+  :would_displace(names) = tree.place(group("new", size, 5, :within("host"))) else return []
   names
 }
 
@@ -101,11 +101,64 @@ test "groups are spared within the cheapest branch, before any other is looked a
   expect leavers(edit tree, 3) == ["large"]
 }
 
-test "a larger group is spared even if the smaller ones that leave have more members in all" {
+test "one larger group leaves if the smaller ones have more members in all" {
   var tree = full_hosts([[("five", 5, 1), ("four", 4, 1), ("other four", 4, 1)]])
+  expect leavers(edit tree, 5) == ["five"]
+}
 
-  // This loses eight members, where "five" alone would lose five. NOTES.md asks about that.
-  expect leavers(edit tree, 5) == ["four", "other four"]
+test "but not if they have just as many" {
+  var tree = full_hosts([[("four", 4, 1), ("two", 2, 1), ("other two", 2, 1)]])
+  expect leavers(edit tree, 4) == ["two", "other two"]
+}
+
+test "of several groups that would do alone, the smallest leaves, and then the newest" {
+  var tree = full_hosts([[("x", 5, 1), ("y", 5, 1), ("z", 3, 1), ("w", 3, 1)]])
+  expect leavers(edit tree, 4) == ["y"]
+
+  tree = full_hosts([[("four", 4, 1), ("five", 5, 1), ("z", 3, 1), ("w", 3, 1)]])
+  expect leavers(edit tree, 4) == ["four"]
+}
+
+test "the free places count toward what one group's leaving would make" {
+  var tree = full_hosts([[("gone", 1, 1), ("three", 3, 1), ("a", 2, 1), ("b", 2, 1)]])
+  tree.release("gone")
+  expect leavers(edit tree, 4) == ["three"]
+}
+
+test "branches are compared after one group has replaced a list" {
+  var tree = full_hosts([[("six", 6, 1)], [("five", 5, 1), ("a", 4, 1), ("b", 4, 1)]])
+  expect leavers(edit tree, 5) == ["five"]
+}
+
+// Host a has "big", a group of 100, and one member of each of `count` groups of 99. The rest of
+// each of those fills another host.
+fn big_among_wide(big_priority: Int, count: Int) -> Tree {
+  var tree = racks([("r1/a", 100 + count)])
+  seat(edit tree, group("big", 100, big_priority))
+  for wide in 0..count {
+    tree.add(["r1", "h{wide}"], 98)
+    places = [at("r1/a", 100 + wide)] + List.filled_by(98, number => at("r1/h{wide}", number))
+    tree.restore(Group { name: "wide {wide}", priority: 1, places })
+  }
+
+  tree
+}
+
+test "one group of 100 leaves, and not 100 groups of 99, unless it's more important" {
+  var tree = big_among_wide(big_priority: 1, count: 100)
+  expect leavers(edit tree, 100) == ["big"]
+
+  tree = big_among_wide(big_priority: 2, count: 100)
+  expect leavers(edit tree, 100) == List.filled_by(100, wide => "wide {wide}")
+}
+
+// These are README.md's examples.
+test "there's no search for two or more groups that have fewer members" {
+  var tree = full_hosts([[("four", 4, 1), ("a", 3, 1), ("b", 3, 1), ("one", 1, 1)]])
+  expect leavers(edit tree, 5) == ["a", "b"]
+
+  tree = big_among_wide(big_priority: 1, count: 101)
+  expect leavers(edit tree, 101) == List.filled_by(101, wide => "wide {wide}")
 }
 
 test "a proposal makes room within the spread, and no tighter" {

@@ -101,8 +101,15 @@ fn Model.check_proposal(self, request: Request, names: [Text]) {
   }
 
   // No proposal could do without the highest priority that this one names.
-  top = @groups.filter(group => names.has(group.name)).map(group => group.priority).max() else never
-  expect not @fits(request, @names_below(top))
+  named = @groups.filter(group => names.has(group.name))
+  expect not @fits(request, @names_below(top_priority(named)))
+
+  // No one group would do instead, with fewer members and no higher a priority.
+  for group in @groups {
+    if group.priority <= top_priority(named) and group.places.size < members(named) {
+      expect not @fits(request, [group.name])
+    }
+  }
 }
 
 // Lets each group stay, in turn, if it's enough for the rest to leave. Returns those that can't.
@@ -140,7 +147,15 @@ fn Model.proposal(self, request: Request) -> List<Text> {
 // A branch's list, from the lower-priority groups in sparing order.
 fn Model.list_for(self, lesser: [Group], branch: [Text], size: Int) -> List<Group> {
   present = lesser.filter(group => not inside(group.places, branch).is_empty())
-  not_spared(present, names => inside(@free(names), branch).size >= size)
+  list = not_spared(present, names => inside(@free(names), branch).size >= size)
+
+  newest_first = @groups.reversed().filter(group => {
+    inside(@free([group.name]), branch).size >= size
+      and group.priority <= top_priority(list)
+      and group.places.size < members(list)
+  })
+
+  if newest_first.min_by(group => group.places.size) is some(alone) { [alone] } else { list }
 }
 
 fn top_priority(groups: [Group]) -> Int { groups.map(group => group.priority).max() else never }
