@@ -42,7 +42,15 @@ pub fn who_must_leave(roster: Roster, priority: Int, size: Int, depth: Size) -> 
   var lesser = roster.tenants.values()
   lesser.retain(tenant => tenant.priority < priority)
 
-  cheapest = try cheapest_plan(space, lesser, size, depth)
+  // A level that can't have room ends the search, since its branches hold all the narrower ones.
+  var cheapest = try cheapest_plan(space, lesser, size, depth)
+  for narrower in depth + 1..space.layout.levels.size {
+    plan = cheapest_plan(space, lesser, size, narrower) else break
+
+    // Closeness counts after priority and members, and before the number of groups.
+    if plan.loss <= cheapest.loss { cheapest = plan }
+  }
+
   spare_the_rest(space, cheapest.leaving.map(stake => lesser[stake.tenant]), size, depth)
 }
 
@@ -63,7 +71,7 @@ fn cheapest_plan(space: Space, lesser: [Tenant], size: Int, depth: Size) -> Plan
     if room < size { continue }
 
     plan = plan_for_branch(lesser, stakes[branch], size - space.room[branch], room - size)
-    if cheapest is some(so_far) and so_far.cost <= plan.cost { continue }
+    if cheapest is some(so_far) and not plan.is_cheaper_than(so_far) { continue }
     cheapest = plan
   }
 
@@ -165,8 +173,8 @@ fn plan_for_branch(lesser: [Tenant], stakes: [Stake], shortfall: Int, surplus: I
   enough_alone = stakes.filter(stake => {
     tenant = lesser[stake.tenant]
     stake.places >= shortfall
-      and tenant.priority <= plan.cost.top_priority
-      and tenant.spots.size < plan.cost.members
+      and tenant.priority <= plan.loss.top_priority
+      and tenant.spots.size < plan.loss.members
   })
 
   smallest = enough_alone.min_by(
@@ -188,22 +196,28 @@ fn not_spared(lesser: [Tenant], stakes: [Stake], surplus: Int) -> List<Stake> {
 }
 
 // Who would leave to make the room in one branch, in sparing order.
-data Plan { leaving: List<Stake>, cost: Cost }
+data Plan { leaving: List<Stake>, loss: Loss }
 
-// Costs compare field by field. A group leaves whole, so `members` counts those outside the branch.
-data Cost { top_priority: Int, members: i128, groups: Int }
+// Losses compare field by field. A group leaves whole, so `members` counts those outside the
+// branch.
+data Loss { top_priority: Int, members: i128 }
 
-Cost is Ordered
+Loss is Ordered
+
+// Compares two plans for branches on one level.
+fn Plan.is_cheaper_than(self, other: Plan) -> Bool {
+  (@loss, @leaving.size) < (other.loss, other.leaving.size)
+}
 
 fn plan_of(lesser: [Tenant], take leaving: List<Stake>) -> Plan {
   proved require every stake in leaving { stake.tenant < lesser.size }
 
-  var cost = Cost { top_priority: Int.min_value(), members: 0, groups: leaving.size }
+  var loss = Loss { top_priority: Int.min_value(), members: 0 }
   for stake in leaving {
     tenant = lesser[stake.tenant]
-    cost.top_priority = max(cost.top_priority, tenant.priority)
-    cost.members += tenant.spots.size
+    loss.top_priority = max(loss.top_priority, tenant.priority)
+    loss.members += tenant.spots.size
   }
 
-  Plan { leaving, cost }
+  Plan { leaving, loss }
 }

@@ -160,17 +160,3 @@ test "there's no search for two or more groups that have fewer members" {
   tree = big_among_wide(big_priority: 1, count: 101)
   expect leavers(edit tree, 101) == List.filled_by(101, wide => "wide {wide}")
 }
-
-test "a proposal makes room within the spread, and no tighter" {
-  var tree = racks([("r1/a", 2), ("r1/b", 2)])
-  for age, place in [at("r1/a", 0), at("r1/b", 0), at("r1/a", 1), at("r1/b", 1)] {
-    tree.restore(Group { name: "single {age}", priority: 1, places: [place] })
-  }
-
-  request = group("new", 2, 9, :within("rack"))
-  expect tree.place(request) == :would_displace(["single 2", "single 3"])
-
-  // Losing two others would have put it on one host. NOTES.md asks about that.
-  for name in ["single 2", "single 3"] { tree.release(name) }
-  expect seat(edit tree, request) == "r1/a#1 r1/b#1"
-}

@@ -131,13 +131,13 @@ fn Model.proposal(self, request: Request) -> List<Text> {
     .sorted_by(group => (-group.priority, -group.places.size))
 
   branches = @paths.filter(path => {
-    path.size == depth_of(request.spread)
+    path.size >= depth_of(request.spread)
       and inside(@free(@names_below(request.priority)), path).size >= request.size
   })
 
   cheapest = branches.min_by(branch => {
     lost = @list_for(lesser, branch, request.size)
-    (top_priority(lost), members(lost), lost.size)
+    (top_priority(lost), members(lost), -branch.size, lost.size)
   }) else never
 
   chosen = @list_for(lesser, cheapest, request.size)

@@ -1,0 +1,86 @@
+// A proposal prefers a narrower branch than its spread asks for, but only where that costs no more.
+
+import placement { Request, Tree }
+import random
+import ./helpers { group, put, racks, seat }
+
+// Expects this proposal and follows it. Returns the path of the branch that the group then gets.
+fn follow(edit tree: Tree, request: Request, names: List<Text>) -> Text {
+  expect tree.place(request) == :would_displace(names)
+  for name in names { tree.release(name) }
+  :placed(placement) = tree.place(request) else panic("{request.name} wasn't placed")
+  placement.branch.join("/")
+}
+
+fn pair_and_singles(pair_priority: Int) -> Tree {
+  var tree = racks([("r1/a", 2), ("r1/b", 2), ("r2/c", 2)])
+  put(edit tree, "pair", "r1/a#0 r1/a#1", pair_priority)
+  put(edit tree, "s1", "r1/b#0")
+  put(edit tree, "s2", "r2/c#0")
+  put(edit tree, "s3", "r1/b#1")
+  put(edit tree, "s4", "r2/c#1")
+  tree
+}
+
+test "a request that may go anywhere clears one host, if that loses no more members" {
+  var tree = pair_and_singles(pair_priority: 1)
+  expect follow(edit tree, group("new", 2, 5), ["pair"]) == "r1/a"
+}
+
+test "it clears the first of the hosts that have the lowest priority" {
+  var tree = pair_and_singles(pair_priority: 2)
+  expect follow(edit tree, group("new", 2, 5), ["s1", "s3"]) == "r1/b"
+}
+
+test "a narrower branch isn't worth one more member" {
+  var tree = pair_and_singles(pair_priority: 1)
+  for name in ["s3", "s4"] { tree.release(name) }
+
+  var other = copy tree
+  expect follow(edit tree, group("new", 3, 5), ["s2"]) == ""
+  expect seat(edit other, group("new", 2, 5)) == "r1/b#1 r2/c#1"
+}
+
+test "nor a higher priority" {
+  var tree = racks([("r1/a", 2), ("r1/b", 1), ("r1/c", 1)])
+  put(edit tree, "pair", "r1/a#0 r1/a#1", priority: 2)
+  put(edit tree, "s1", "r1/b#0")
+  put(edit tree, "s2", "r1/c#0")
+  expect follow(edit tree, group("new", 2, 5), ["s1", "s2"]) == "r1"
+}
+
+test "but it's worth more groups" {
+  var tree = racks([("r1/a", 1), ("r1/b", 1), ("r2/c", 2)])
+  put(edit tree, "pair", "r1/a#0 r1/b#0")
+  put(edit tree, "s1", "r2/c#0")
+  put(edit tree, "s2", "r2/c#1")
+  expect follow(edit tree, group("new", 2, 5, :within("rack")), ["s1", "s2"]) == "r2/c"
+}
+
+test "a request within a rack clears one host, and not a place on each of two" {
+  var tree = racks([("r1/a", 2), ("r1/b", 2)])
+  for age, place in ["r1/a#0", "r1/b#0", "r1/a#1", "r1/b#1"] { put(edit tree, "s{age}", place) }
+  expect follow(edit tree, group("new", 2, 5, :within("rack")), ["s0", "s2"]) == "r1/a"
+}
+
+test "a group on the narrower branch's list stays if the rest make room within the spread" {
+  var tree = racks([("r1/a", 5), ("r1/b", 2), ("r2/c", 2)])
+  put(edit tree, "g0", "r1/a#3 r1/b#1", priority: 2)
+  put(edit tree, "g1", "r1/b#0 r2/c#0")
+  put(edit tree, "g2", "r1/a#0 r1/a#2 r1/a#4 r2/c#1")
+  put(edit tree, "g3", "r1/a#1", priority: 2)
+  expect follow(edit tree, group("new", 5, 5, :within("rack")), ["g0", "g2"]) == "r1"
+}
+
+test "on 8 full racks, a request for 32 anywhere is proposed the same as one within a rack" {
+  var rng = random.new(each(0..10)), tree = racks([])
+  for host in 0..64 { tree.add(["r{host / 8}", "h{host}"], 8) }
+  while tree.room([]) > 0 {
+    size = min(1 + rng.below(8), tree.room([]))
+    seat(edit tree, group("job {tree.room([])}", size, priority: 1))
+  }
+
+  :would_displace(names) =
+    tree.place(group("new", 32, 5, :within("rack"))) else panic("no proposal")
+  expect follow(edit tree, group("new", 32, 5), names) != ""
+}
