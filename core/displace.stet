@@ -4,8 +4,8 @@ import ./layout { Layout }
 import ./roster { Roster, Tenant }
 import ./space { Space, share_in }
 import ./spare {
-  Trial, in_sparing_order, live_in, makes_room, needs_priority, room_below, room_without,
-  spare_the_rest,
+  Trial, in_sparing_order, live_in, makes_room, members_of, narrower_is_no_help, needs_priority,
+  room_below, room_without, spare_the_rest,
 }
 
 part proofs/displace
@@ -42,16 +42,19 @@ pub fn who_must_leave(roster: Roster, priority: Int, size: Int, depth: Size) -> 
   var lesser = roster.tenants.values()
   lesser.retain(tenant => tenant.priority < priority)
 
-  // A level that can't have room ends the search, since its branches hold all the narrower ones.
-  var cheapest = try cheapest_plan(space, lesser, size, depth)
-  for narrower in depth + 1..space.layout.levels.size {
-    plan = cheapest_plan(space, lesser, size, narrower) else break
-
-    // Closeness counts after priority and members, and before the number of groups.
-    if plan.loss <= cheapest.loss { cheapest = plan }
+  plan = try cheapest_plan(space, lesser, size, depth)
+  suspects = plan.leaving.map(stake => lesser[stake.tenant])
+  prove suspects == tenants_of(lesser, plan.leaving)
+  proof listed_once(lesser, plan.leaving)
+  leaving = spare_the_rest(space, suspects, size, depth)
+  prove every tenant in leaving {
+    not makes_room(space, lesser_tenants(roster, tenant.priority), size, depth)
+  } by {
+    prove tenant.priority <= plan.loss.top_priority
+    lesser_make_no_room(roster, priority, tenant.priority, size, depth)
   }
 
-  spare_the_rest(space, cheapest.leaving.map(stake => lesser[stake.tenant]), size, depth)
+  leaving
 }
 
 // A tenant with a lower key is spared sooner: the more important, then the larger, then the older.
@@ -59,20 +62,80 @@ fn right_to_stay(tenant: Tenant) -> (i128, Int, Int) {
   (-i128(tenant.priority), -tenant.spots.size, tenant.arrival)
 }
 
-// Of the branches at `depth` that could have room for `size`, returns the plan for the first that
-// costs least to clear.
+// Of the branches at `depth` or deeper that could have room for `size`, returns the plan for the
+// one that costs least to clear.
 fn cheapest_plan(space: Space, lesser: [Tenant], size: Int, depth: Size) -> Plan? {
+  proved require size > 0 and live_in(space, lesser) and not makes_room(space, [], size, depth)
+  claim (result is not none) == makes_room(space, lesser, size, depth)
+  claim if result is some(plan) {
+    plan.is_of(lesser)
+      and makes_room(space, tenants_of(lesser, plan.leaving), size, depth)
+      and plan.loss.is_least_on_level(space, lesser, size, depth)
+  }
+
+  // A level that can't have room ends the search, since its branches hold all the narrower ones.
+  var cheapest = try cheapest_on_level(space, lesser, size, depth)
+  for narrower in depth + 1..space.layout.levels.size {
+    invariant cheapest.is_of(lesser)
+    invariant makes_room(space, tenants_of(lesser, cheapest.leaving), size, depth)
+    invariant cheapest.loss.is_least_on_level(space, lesser, size, depth)
+
+    plan = cheapest_on_level(space, lesser, size, narrower) else break
+    proof outer_level_has_room(space, tenants_of(lesser, plan.leaving), size, depth, narrower)
+
+    // Closeness counts after priority and members, and before the number of groups.
+    if plan.loss <= cheapest.loss { cheapest = plan }
+  }
+
+  cheapest
+}
+
+// The same for the branches at just `depth`. Of equally cheap ones, it takes the first.
+fn cheapest_on_level(space: Space, lesser: [Tenant], size: Int, depth: Size) -> Plan? {
   proved require size > 0 and live_in(space, lesser)
+  claim (result is not none) == makes_room(space, lesser, size, depth)
+  claim if result is some(plan) {
+    plan.is_of(lesser) and makes_room(space, tenants_of(lesser, plan.leaving), size, depth)
+  }
+
+  claim if result is some(plan) and not makes_room(space, [], size, depth) {
+    plan.loss.is_least_on_level(space, lesser, size, depth)
+  }
 
   trial = Trial.new(space, lesser, size, depth)
   stakes = stakes_by_branch(space, lesser, trial)
   var cheapest: Plan? = none
   for branch, room in trial.room {
+    invariant if cheapest is some(so_far) {
+      so_far.is_of(lesser) and makes_room(space, tenants_of(lesser, so_far.leaving), size, depth)
+    }
+
+    invariant (cheapest is none) == every earlier in 0..branch { trial.room[earlier] < size }
+    invariant every earlier in 0..branch {
+      trial.room[earlier] < size
+        or space.room[earlier] >= size
+        or (cheapest is some(so_far) and so_far.loss.is_least_for(space, lesser, size, earlier))
+    }
+
     if room < size { continue }
 
+    proof all_are_staked(space, lesser, stakes[branch], branch)
     plan = plan_for_branch(lesser, stakes[branch], size - space.room[branch], room - size)
+    proof stakes_are_room(space, lesser, plan.leaving, branch)
+    prove if space.room[branch] < size { plan.loss.is_least_for(space, lesser, size, branch) } by {
+      least_by_stakes(space, lesser, stakes[branch], branch, size, plan.loss)
+    }
+
     if cheapest is some(so_far) and not plan.is_cheaper_than(so_far) { continue }
     cheapest = plan
+  }
+
+  prove every branch in 0..space.room.size {
+    if cheapest is some(plan) and room_without(space, lesser, branch) < size {
+      plan.loss.is_least_for(space, lesser, size, branch)
+    }
+  } by {
+    if cheapest is some(plan) { never_cleared(space, lesser, branch, size, plan.loss) }
   }
 
   cheapest
@@ -80,6 +143,8 @@ fn cheapest_plan(space: Space, lesser: [Tenant], size: Int, depth: Size) -> Plan
 
 // How many places a tenant has in one branch. `tenant` is a position in the lesser tenants.
 data Stake { tenant: Size, places: Size }
+
+spec fn places_of(stakes: [Stake]) -> Int { stakes.sum(stake => stake.places) }
 
 // How many of the places belong to tenants of this priority or a higher one.
 spec fn staked_from(lesser: [Tenant], stakes: [Stake], priority: Int) -> Int {
@@ -101,6 +166,44 @@ spec fn share_from(layout: Layout, tenants: [Tenant], priority: Int, branch: Siz
   })
 }
 
+spec fn tenants_of(lesser: [Tenant], stakes: [Stake]) -> [Tenant] {
+  require every stake in stakes { stake.tenant < lesser.size }
+
+  stakes.map(stake => lesser[stake.tenant])
+}
+
+// There's one stake for each of the tenants that has places in the branch, and it counts them all.
+spec fn are_stakes_in(layout: Layout, tenants: [Tenant], stakes: [Stake], branch: Size) -> Bool {
+  stakes.all_distinct(stake => stake.tenant)
+    and (every stake in stakes {
+      stake.tenant < tenants.size
+        and stake.places == share_in(layout, tenants[stake.tenant].spots, branch)
+    })
+    and every at, tenant in tenants {
+      share_in(layout, tenant.spots, branch) == 0 or any stake in stakes { stake.tenant == at }
+    }
+}
+
+// The same, partway through the tenant at `at`, of which `places` have been counted.
+spec fn are_stakes_so_far(
+  layout: Layout,
+  tenants: [Tenant],
+  stakes: [Stake],
+  branch: Size,
+  at: Size,
+  places: Int,
+) -> Bool {
+  at <= tenants.size
+    and if places == 0 {
+      are_stakes_in(layout, tenants[..at], stakes, branch)
+    } else {
+      stakes.last() is some(last)
+        and last.tenant == at
+        and last.places == places
+        and are_stakes_in(layout, tenants[..at], stakes[..stakes.size - 1], branch)
+    }
+}
+
 // Leaves out the branches that could never have enough room.
 fn stakes_by_branch(space: Space, lesser: [Tenant], trial: Trial) -> List<List<Stake>> {
   proved require trial.shows(space, lesser) and trial.size > 0 and live_in(space, lesser)
@@ -116,6 +219,10 @@ fn stakes_by_branch(space: Space, lesser: [Tenant], trial: Trial) -> List<List<S
     }
   }
 
+  claim every branch, room in trial.room {
+    room < trial.size or are_stakes_in(space.layout, lesser, result[branch], branch)
+  }
+
   var stakes = List.filled(trial.room.size, List<Stake>())
   for at, tenant in lesser {
     invariant stakes.size == trial.room.size
@@ -128,6 +235,10 @@ fn stakes_by_branch(space: Space, lesser: [Tenant], trial: Trial) -> List<List<S
         staked_from(lesser, stakes[branch], priority)
           == share_from(space.layout, lesser[..at], priority, branch)
       }
+    }
+
+    invariant every branch, room in trial.room {
+      room < trial.size or are_stakes_in(space.layout, lesser[..at], stakes[branch], branch)
     }
 
     for done, spot in tenant.spots {
@@ -148,6 +259,18 @@ fn stakes_by_branch(space: Space, lesser: [Tenant], trial: Trial) -> List<List<S
         }
       }
 
+      invariant every branch, room in trial.room {
+        room < trial.size
+          or are_stakes_so_far(
+            space.layout,
+            lesser,
+            stakes[branch],
+            branch,
+            at,
+            share_in(space.layout, tenant.spots[..done], branch),
+          )
+      }
+
       branch = space.layout.branch_at(spot.location, trial.depth) else continue
       if trial.room[branch] < trial.size { continue }
 
@@ -166,6 +289,20 @@ fn stakes_by_branch(space: Space, lesser: [Tenant], trial: Trial) -> List<List<S
 // lesser tenants left.
 fn plan_for_branch(lesser: [Tenant], stakes: [Stake], shortfall: Int, surplus: Int) -> Plan {
   proved require surplus >= 0 and every stake in stakes { stake.tenant < lesser.size }
+  proved require stakes.all_distinct(stake => stake.tenant)
+  claim result.is_of(lesser) and every stake in result.leaving { stakes.has(stake) }
+  claim places_of(result.leaving) >= min(shortfall, places_of(stakes) - surplus)
+  claim every priority: Int {
+    priority == Int.min_value()
+      or priority > result.loss.top_priority
+      or staked_from(lesser, stakes, priority) > surplus
+  }
+
+  claim every stake in stakes {
+    stake.places < shortfall
+      or lesser[stake.tenant].priority < result.loss.top_priority
+      or result.loss.is_at_most(lesser[stake.tenant])
+  }
 
   plan = plan_of(lesser, not_spared(lesser, stakes, surplus))
 
@@ -186,9 +323,30 @@ fn plan_for_branch(lesser: [Tenant], stakes: [Stake], shortfall: Int, surplus: I
 // Gives each tenant in a branch its chance to stay, and returns those that can't, in that order.
 fn not_spared(lesser: [Tenant], stakes: [Stake], surplus: Int) -> List<Stake> {
   proved require surplus >= 0 and every stake in stakes { stake.tenant < lesser.size }
+  proved require stakes.all_distinct(stake => stake.tenant)
+  claim result.all_distinct(stake => stake.tenant) and every stake in result { stakes.has(stake) }
+  claim in_sparing_order(tenants_of(lesser, result))
+  claim places_of(result) >= places_of(stakes) - surplus
+
+  // A priority is lost only if the surplus doesn't cover it and all those above it.
+  claim every stake in result {
+    staked_from(lesser, stakes, lesser[stake.tenant].priority) > surplus
+  }
 
   var leaving = List<Stake>(), left_over = surplus
-  for stake in stakes.sorted_by(stake => right_to_stay(lesser[stake.tenant])) {
+  in_order = stakes.sorted_by(stake => right_to_stay(lesser[stake.tenant]))
+  for at, stake in in_order {
+    invariant left_over >= 0
+    invariant places_of(leaving) + surplus - left_over == places_of(in_order[..at])
+    invariant leaving.all_distinct(each => each.tenant)
+      and every each in leaving { in_order[..at].has(each) }
+    invariant in_sparing_order(tenants_of(lesser, leaving))
+    invariant every each in leaving {
+      staked_from(lesser, in_order, lesser[each.tenant].priority) > surplus
+    }
+
+    prove staked_from(lesser, in_order, lesser[stake.tenant].priority)
+      >= places_of(in_order[..at + 1])
     if stake.places <= left_over { left_over -= stake.places } else { leaving.push(stake) }
   }
 
@@ -204,6 +362,44 @@ data Loss { top_priority: Int, members: i128 }
 
 Loss is Ordered
 
+// The plan lists different ones of these tenants, in sparing order, and its loss covers them.
+spec fn Plan.is_of(self, lesser: [Tenant]) -> Bool {
+  @leaving.all_distinct(stake => stake.tenant)
+    and (every stake in @leaving {
+      stake.tenant < lesser.size and lesser[stake.tenant].priority <= @loss.top_priority
+    })
+    and in_sparing_order(tenants_of(lesser, @leaving))
+    and @loss.members == members_of(tenants_of(lesser, @leaving))
+}
+
+// Losing just this tenant would be no better.
+spec fn Loss.is_at_most(self, tenant: Tenant) -> Bool {
+  @top_priority < tenant.priority
+    or (@top_priority == tenant.priority and @members <= tenant.spots.size)
+}
+
+// Lower priorities couldn't give the branch room for `size`, and no one tenant could at less loss.
+spec fn Loss.is_least_for(self, space: Space, lesser: [Tenant], size: Int, branch: Size) -> Bool {
+  (every priority: Int {
+    priority > @top_priority or room_below(space, lesser, priority, branch) < size
+  })
+    and every tenant in lesser {
+      room_without(space, [tenant], branch) < size or @is_at_most(tenant)
+    }
+}
+
+spec fn Loss.is_least_on_level(
+  self,
+  space: Space,
+  lesser: [Tenant],
+  size: Int,
+  depth: Size,
+) -> Bool {
+  every branch in 0..space.room.size {
+    space.layout.depth(branch) != depth or @is_least_for(space, lesser, size, branch)
+  }
+}
+
 // Compares two plans for branches on one level.
 fn Plan.is_cheaper_than(self, other: Plan) -> Bool {
   (@loss, @leaving.size) < (other.loss, other.leaving.size)
@@ -211,6 +407,11 @@ fn Plan.is_cheaper_than(self, other: Plan) -> Bool {
 
 fn plan_of(lesser: [Tenant], take leaving: List<Stake>) -> Plan {
   proved require every stake in leaving { stake.tenant < lesser.size }
+  claim result.leaving == old leaving
+  claim result.loss.members == members_of(tenants_of(lesser, result.leaving))
+  claim every stake in result.leaving { lesser[stake.tenant].priority <= result.loss.top_priority }
+  claim result.loss.top_priority == Int.min_value()
+    or any stake in result.leaving { lesser[stake.tenant].priority == result.loss.top_priority }
 
   var loss = Loss { top_priority: Int.min_value(), members: 0 }
   for stake in leaving {

@@ -13,6 +13,8 @@ pub spec fn live_in(space: Space, tenants: [Tenant]) -> Bool {
   }
 }
 
+pub spec fn members_of(tenants: [Tenant]) -> Int { tenants.sum(tenant => tenant.spots.size) }
+
 // The room that a branch would have if these tenants left.
 pub spec fn room_without(space: Space, leaving: [Tenant], branch: Size) -> Int {
   (space.room.get(branch) else 0)

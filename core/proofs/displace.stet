@@ -7,38 +7,98 @@ proof fn lesser_make_no_room(roster: Roster, limit: Int, priority: Int, size: In
   claim not makes_room(roster.space, lesser_tenants(roster, priority), size, depth)
 }
 
-// Clearing `cheapest` takes nothing above the priority `top`, and clearing any branch takes at
-// least that. So tenants below some priority can either clear `cheapest` or clear none.
-proof fn lowest_top(space: Space, lesser: [Tenant], trial: Trial, cheapest: Size, top: Int) {
-  require trial.shows(space, lesser),
-    trial.size > 0,
-    not makes_room(space, [], trial.size, trial.depth)
-  require cheapest < trial.room.size, trial.room[cheapest] >= trial.size
-  require every priority: Int {
-    priority <= top
-      or share_from(space.layout, lesser, priority, cheapest) <= trial.room[cheapest] - trial.size
-  }
+// Room on a narrower level is room on a wider one too.
+proof fn outer_level_has_room(
+  space: Space,
+  leaving: [Tenant],
+  size: Int,
+  depth: Size,
+  narrower: Size,
+) {
+  require depth <= narrower, makes_room(space, leaving, size, narrower)
+  claim makes_room(space, leaving, size, depth)
 
-  require every branch, room in trial.room {
-    room < trial.size or every priority: Int {
-      priority == Int.min_value()
-        or priority > top
-        or share_from(space.layout, lesser, priority, branch) > room - trial.size
+  prove every branch in 0..space.room.size {
+    if space.layout.depth(branch) == narrower and room_without(space, leaving, branch) >= size {
+      makes_room(space, leaving, size, depth)
     }
-  }
-
-  claim every priority: Int {
-    room_below(space, lesser, priority, cheapest) >= trial.size
-      or needs_priority(space, lesser, priority, trial.size, trial.depth)
   } by {
-    below_or_from(space, lesser, priority, cheapest)
-    prove every branch in 0..space.room.size {
-      priority > top
-        or space.layout.depth(branch) != trial.depth
-        or room_below(space, lesser, priority, branch) < trial.size
-    } by {
-      below_or_from(space, lesser, priority, branch)
-    }
+    narrower_is_no_help(space, leaving, size, depth, branch)
+  }
+}
+
+proof fn listed_once(lesser: [Tenant], stakes: [Stake]) {
+  require lesser.all_distinct(tenant => tenant.name), stakes.all_distinct(stake => stake.tenant)
+  require every stake in stakes { stake.tenant < lesser.size }
+  claim tenants_of(lesser, stakes).all_distinct(tenant => tenant.name)
+  claim every tenant in tenants_of(lesser, stakes) { lesser.has(tenant) }
+}
+
+// A branch gains the places that the leaving tenants have in it.
+proof fn stakes_are_room(space: Space, lesser: [Tenant], stakes: [Stake], branch: Size) {
+  require branch < space.room.size
+  require every stake in stakes {
+    stake.tenant < lesser.size
+      and stake.places == share_in(space.layout, lesser[stake.tenant].spots, branch)
+  }
+
+  claim room_without(space, tenants_of(lesser, stakes), branch)
+    == space.room[branch] + places_of(stakes)
+}
+
+proof fn all_are_staked(space: Space, lesser: [Tenant], stakes: [Stake], branch: Size) {
+  require branch < space.room.size, every stake in stakes { stake.tenant < lesser.size }
+  require staked_from(lesser, stakes, Int.min_value())
+    == share_from(space.layout, lesser, Int.min_value(), branch)
+  claim room_without(space, lesser, branch) == space.room[branch] + places_of(stakes)
+}
+
+// What `plan_for_branch` claims of a branch's stakes holds of the branch.
+proof fn least_by_stakes(
+  space: Space,
+  lesser: [Tenant],
+  stakes: [Stake],
+  branch: Size,
+  size: Int,
+  loss: Loss,
+) {
+  require branch < space.room.size, space.room[branch] < size
+  require are_stakes_in(space.layout, lesser, stakes, branch)
+  require every priority: Int {
+    priority == Int.min_value()
+      or priority > loss.top_priority
+      or share_from(space.layout, lesser, priority, branch)
+        > room_without(space, lesser, branch) - size
+  }
+
+  require every stake in stakes {
+    stake.places < size - space.room[branch]
+      or lesser[stake.tenant].priority < loss.top_priority
+      or loss.is_at_most(lesser[stake.tenant])
+  }
+
+  claim loss.is_least_for(space, lesser, size, branch)
+
+  prove every priority: Int {
+    priority > loss.top_priority or room_below(space, lesser, priority, branch) < size
+  } by {
+    below_or_from(space, lesser, priority, branch)
+  }
+
+  prove every tenant in lesser {
+    tenant.priority >= loss.top_priority
+      or room_without(space, [tenant], branch)
+        <= room_below(space, lesser, loss.top_priority, branch)
+  }
+}
+
+// If all the tenants couldn't clear a branch, then no fewer could.
+proof fn never_cleared(space: Space, lesser: [Tenant], branch: Size, size: Int, loss: Loss) {
+  require room_without(space, lesser, branch) < size
+  claim loss.is_least_for(space, lesser, size, branch)
+
+  prove every priority: Int { room_below(space, lesser, priority, branch) < size } by {
+    below_or_from(space, lesser, priority, branch)
   }
 }
 
