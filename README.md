@@ -91,6 +91,8 @@ libraries do what they claim.
   within its spread. If you release them all and ask again, it's placed.
 - Its highest priority is as low as it can be. Whichever groups you release from below that
   priority, the request still isn't placed.
+- It never loses more members than one group has, if releasing just that group would make the room
+  and its priority is no higher than the proposal's highest.
 - It lists its groups by higher priority, then larger, then older.
 - `:no_room` means that displacing every lower priority wouldn't make room.
 

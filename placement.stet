@@ -14,7 +14,8 @@ import ./core/layout { Layout, outer_exists }
 import ./core/roster { Roster, Tenant }
 import ./core/space { Space, Spot, room_is_free_inside, share_in }
 import ./core/spare {
-  in_sparing_order, makes_room, narrower_is_no_help, room_without, some_free_no_more,
+  in_sparing_order, makes_room, members_of, narrower_is_no_help, room_without, some_free_no_more,
+  would_do_instead,
 }
 
 pub data Request {
@@ -241,6 +242,15 @@ pub fn Tree.place(edit self, request: Request) -> Outcome fails Problem {
     }
   }
 
+  // It never loses more members than one group that would do instead, at no higher a priority.
+  claim if succeeds and result is :would_displace(names) and widest is some(depth) {
+    every _, alone in was.tenants {
+      if would_do_instead(was.space, alone, tenants_named(was, names), request.size, depth) {
+        members_of(tenants_named(was, names)) <= alone.spots.size
+      }
+    }
+  }
+
   // There's only no room if displacing every lower priority wouldn't make any.
   claim if succeeds and result is :no_room and widest is some(depth) {
     not makes_room(was.space, lesser_tenants(was, request.priority), request.size, depth)
@@ -391,6 +401,17 @@ internal spec fn Tree.has_no_room_below(self, request: Request, priority: Int) -
     and not makes_room(@roster.space, lesser_tenants(@roster, priority), request.size, depth)
 }
 
+// Releasing just this group wouldn't make room for the request.
+internal spec fn Tree.has_no_room_without(self, request: Request, name: Str) -> Bool {
+  widest_depth(@levels, request.spread) is some(depth)
+    and @roster.tenants.get(name) is some(tenant)
+    and not makes_room(@roster.space, [tenant], request.size, depth)
+}
+
+internal spec fn Tree.members_named(self, names: [Text]) -> Int {
+  names.sum(name => @roster.tenants.get(name)?.spots.size else 0)
+}
+
 // These are the names of different groups, each of them below `priority`.
 internal spec fn Tree.are_below(self, names: [Text], priority: Int) -> Bool {
   names.all_distinct(name => name) and every name in names {
@@ -415,6 +436,18 @@ internal proof fn still_no_room(
   } by {
     some_free_no_more(was.space, tenants_named(was, names), lesser_tenants(was, priority), branch)
     narrower_is_no_help(was.space, lesser_tenants(was, priority), request.size, depth, branch)
+  }
+}
+
+internal proof fn one_is_not_enough(earlier: Tree, tree: Tree, request: Request, name: Text) {
+  require earlier.has_no_room_without(request, name), tree.is_after_leaving(earlier, [name])
+
+  spec was = earlier.roster
+  spec depth = widest_depth(tree.levels, request.spread) else 0
+  claim every branch, room in tree.roster.space.room {
+    if tree.roster.space.layout.depth(branch) >= depth { room < request.size }
+  } by {
+    narrower_is_no_help(was.space, [was.tenants[name]], request.size, depth, branch)
   }
 }
 

@@ -1,6 +1,6 @@
 // Rules that span several calls. This file is only here for its proofs, and users can't import it.
 
-import ./placement { Request, Tree, still_no_room }
+import ./placement { Request, Tree, one_is_not_enough, still_no_room }
 
 // No place is given twice, either to two groups or to two members of one.
 pub proof fn no_place_is_given_twice(tree: Tree, name: Text, other_name: Text) {
@@ -56,5 +56,34 @@ pub fn release_lower_instead(
   }
 
   proof still_no_room(old tree, tree, request, priority, names)
+  tree.place(request) is not :placed(_)
+}
+
+// Many members never leave where one smaller group would do. If a group has fewer members than a
+// proposal loses, and no higher a priority than one that it names, releasing it doesn't make room.
+pub fn release_one_instead(edit tree: Tree, request: Request, name: Text) -> Bool {
+  claim succeeds and result
+
+  outcome = tree.place(request) catch _ { return true }
+  :would_displace(names) = outcome else return true
+  alone = tree.group(name) else return true
+
+  var members: i128 = 0, is_no_higher = false
+  for at, named in names {
+    invariant members == tree.members_named(names[..at])
+    invariant if is_no_higher {
+      any earlier in names[..at] {
+        tree.group(earlier) is some(group) and alone.priority <= group.priority
+      }
+    }
+
+    group = tree.group(named) else return false
+    members += group.places.size
+    if alone.priority <= group.priority { is_no_higher = true }
+  }
+
+  if not is_no_higher or members <= alone.places.size { return true }
+  tree.release(name)
+  proof one_is_not_enough(old tree, tree, request, name)
   tree.place(request) is not :placed(_)
 }

@@ -5,7 +5,7 @@ import ./roster { Roster, Tenant }
 import ./space { Space, share_in }
 import ./spare {
   Trial, in_sparing_order, live_in, makes_room, members_of, narrower_is_no_help, needs_priority,
-  room_below, room_without, spare_the_rest,
+  room_below, room_without, spare_the_rest, would_do_instead,
 }
 
 part proofs/displace
@@ -38,6 +38,14 @@ pub fn who_must_leave(roster: Roster, priority: Int, size: Int, depth: Size) -> 
     }
   }
 
+  claim if result is some(leaving) {
+    every _, alone in roster.tenants {
+      if would_do_instead(roster.space, alone, leaving, size, depth) {
+        members_of(leaving) <= alone.spots.size
+      }
+    }
+  }
+
   space = roster.space
   var lesser = roster.tenants.values()
   lesser.retain(tenant => tenant.priority < priority)
@@ -52,6 +60,18 @@ pub fn who_must_leave(roster: Roster, priority: Int, size: Int, depth: Size) -> 
   } by {
     prove tenant.priority <= plan.loss.top_priority
     lesser_make_no_room(roster, priority, tenant.priority, size, depth)
+  }
+
+  prove every _, alone in roster.tenants {
+    if would_do_instead(space, alone, leaving, size, depth) {
+      members_of(leaving) <= alone.spots.size
+    }
+  } by {
+    if would_do_instead(space, alone, leaving, size, depth) {
+      prove alone.priority < priority and alone.priority <= plan.loss.top_priority
+      prove lesser.has(alone)
+      prove plan.loss.is_at_most(alone)
+    }
   }
 
   leaving

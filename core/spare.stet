@@ -69,6 +69,19 @@ pub proof fn narrower_is_no_help(
   }
 }
 
+// This tenant's leaving alone would make the room, and its priority is no higher than the highest
+// of `leaving`.
+pub spec fn would_do_instead(
+  space: Space,
+  alone: Tenant,
+  leaving: [Tenant],
+  size: Int,
+  depth: Int,
+) -> Bool {
+  makes_room(space, [alone], size, depth)
+    and any tenant in leaving { alone.priority <= tenant.priority }
+}
+
 // The higher priority comes first, then the larger, then the older.
 pub spec fn in_sparing_order(tenants: [Tenant]) -> Bool {
   every later in 0..tenants.size {
@@ -89,6 +102,7 @@ pub fn spare_the_rest(space: Space, suspects: [Tenant], size: Int, depth: Size) 
   claim result.all_distinct(tenant => tenant.name)
     and every tenant in result { suspects.has(tenant) }
   claim makes_room(space, result, size, depth)
+  claim members_of(result) <= members_of(suspects)
   claim every at in 0..result.size { not makes_room(space, result.without(at), size, depth) }
   claim if in_sparing_order(suspects) { in_sparing_order(result) }
   claim if in_sparing_order(suspects) {
@@ -103,6 +117,7 @@ pub fn spare_the_rest(space: Space, suspects: [Tenant], size: Int, depth: Size) 
     invariant trial.size == size and trial.depth == depth and trial.roomy > 0
     invariant trial.shows(space, leaving + suspects[at..])
     invariant every tenant in leaving { suspects[..at].has(tenant) }
+    invariant members_of(leaving) <= members_of(suspects[..at])
     invariant if in_sparing_order(suspects) { in_sparing_order(leaving) }
     invariant if in_sparing_order(suspects) {
       every tenant in leaving {
