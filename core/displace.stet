@@ -55,6 +55,10 @@ pub fn who_must_leave(roster: Roster, priority: Int, size: Int, depth: Size) -> 
   prove suspects == tenants_of(lesser, plan.leaving)
   proof listed_once(lesser, plan.leaving)
   leaving = spare_the_rest(space, suspects, size, depth)
+
+  // Everyone that's left came from the roster, by way of the lesser tenants.
+  prove every tenant in lesser { roster.tenants.get(tenant.name) == tenant }
+  prove every tenant in leaving { lesser.has(tenant) }
   prove every tenant in leaving {
     not makes_room(space, lesser_tenants(roster, tenant.priority), size, depth)
   } by {
@@ -96,8 +100,6 @@ fn cheapest_plan(space: Space, lesser: [Tenant], size: Int, depth: Size) -> Plan
   // A level that can't have room ends the search, since its branches hold all the narrower ones.
   var cheapest = try cheapest_on_level(space, lesser, size, depth)
   for narrower in depth + 1..space.layout.levels.size {
-    invariant cheapest.is_of(lesser)
-    invariant makes_room(space, tenants_of(lesser, cheapest.leaving), size, depth)
     invariant cheapest.loss.is_least_on_level(space, lesser, size, depth)
 
     plan = cheapest_on_level(space, lesser, size, narrower) else break

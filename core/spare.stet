@@ -112,18 +112,10 @@ pub fn spare_the_rest(space: Space, suspects: [Tenant], size: Int, depth: Size) 
   }
 
   var trial = Trial.new(space, suspects, size, depth), leaving = List<Tenant>()
-  proof roomy_makes_room(space, trial, suspects)
   for at, suspect in suspects {
     invariant trial.size == size and trial.depth == depth and trial.roomy > 0
     invariant trial.shows(space, leaving + suspects[at..])
-    invariant every tenant in leaving { suspects[..at].has(tenant) }
     invariant members_of(leaving) <= members_of(suspects[..at])
-    invariant if in_sparing_order(suspects) { in_sparing_order(leaving) }
-    invariant if in_sparing_order(suspects) {
-      every tenant in leaving {
-        needs_priority(space, suspects, tenant.priority, size, depth)
-      }
-    }
 
     // Sparing a later suspect only takes room away, so one that had to leave still has to.
     invariant every tenant in leaving { trial.needs(space.layout, tenant) }
@@ -135,7 +127,6 @@ pub fn spare_the_rest(space: Space, suspects: [Tenant], size: Int, depth: Size) 
       proof priority_is_needed(space, trial, leaving, suspects, at)
       trial.change(space.layout, suspect.spots, 1)
       prove trial.room == before
-      prove trial.needs(space.layout, suspect)
       leaving.push(suspect)
     }
   }

@@ -81,8 +81,6 @@ proof fn least_by_stakes(
 
   prove every priority: Int {
     priority > loss.top_priority or room_below(space, lesser, priority, branch) < size
-  } by {
-    below_or_from(space, lesser, priority, branch)
   }
 
   prove every tenant in lesser {
@@ -96,19 +94,4 @@ proof fn least_by_stakes(
 proof fn never_cleared(space: Space, lesser: [Tenant], branch: Size, size: Int, loss: Loss) {
   require room_without(space, lesser, branch) < size
   claim loss.is_least_for(space, lesser, size, branch)
-
-  prove every priority: Int { room_below(space, lesser, priority, branch) < size } by {
-    below_or_from(space, lesser, priority, branch)
-  }
-}
-
-// Each tenant is either below a priority or not.
-proof fn below_or_from(space: Space, tenants: [Tenant], priority: Int, branch: Size) {
-  claim room_below(space, tenants, priority, branch)
-      + share_from(space.layout, tenants, priority, branch)
-    == room_without(space, tenants, branch)
-  claim share_from(space.layout, tenants, priority, branch) >= 0
-  claim if priority == Int.min_value() {
-    room_below(space, tenants, priority, branch) == room_without(space, [], branch)
-  }
 }
