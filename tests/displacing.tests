@@ -119,6 +119,21 @@ test "of several groups that would do alone, the smallest leaves, and then the n
   expect leavers(edit tree, 4) == ["four"]
 }
 
+test "the smallest is the one with the fewest members, counting those outside the branch" {
+  var tree = racks([("r1/a", 15), ("r1/b", 2), ("r2/c", 2)])
+  put(edit tree, "wide", "r1/a#0 r1/a#1 r1/a#2 r1/a#3 r1/b#0 r1/b#1")
+  put(edit tree, "five", "r1/a#4 r1/a#5 r1/a#6 r1/a#7 r1/a#8")
+  put(edit tree, "z", "r1/a#9 r1/a#10 r1/a#11 r2/c#0")
+  put(edit tree, "w", "r1/a#12 r1/a#13 r1/a#14 r2/c#1")
+  expect leavers(edit tree, 4) == ["five"]
+}
+
+test "the newest is still the newest after an older group is released" {
+  var tree = full_hosts([[("gone", 1, 1)], [("z", 3, 1), ("w", 3, 1), ("x", 5, 1), ("y", 5, 1)]])
+  tree.release("gone")
+  expect leavers(edit tree, 4) == ["y"]
+}
+
 test "the free places count toward what one group's leaving would make" {
   var tree = full_hosts([[("gone", 1, 1), ("three", 3, 1), ("a", 2, 1), ("b", 2, 1)]])
   tree.release("gone")
