@@ -41,7 +41,8 @@ None.
   fit nowhere within its spread. It doesn't mean the fewest members possible, and there's no search
   beyond step 3.
 - Closeness only breaks ties. A request that fits in the free places within its spread displaces
-  nobody, and a narrower branch is never worth one more member or a higher priority.
+  nobody, and a narrower branch is never worth one more member or a higher priority. That's judged
+  in step 4, so a narrower list wins a tie even if step 5 would have shortened the wider one.
 - A proposal changes and reserves nothing.
 - A proposal may take longer in step with the number of levels within its spread, but not with
   branches times groups. On 20,000 full hosts with 40,000 groups, it takes tens of milliseconds.

@@ -2,7 +2,7 @@
 
 import placement { Request, Tree }
 import random
-import ./helpers { group, put, racks, seat }
+import ./helpers { group, path_of, put, racks, seat }
 
 // Expects this proposal and follows it. Returns the path of the branch that the group then gets.
 fn follow(edit tree: Tree, request: Request, names: List<Text>) -> Text {
@@ -70,6 +70,46 @@ test "a group on the narrower branch's list stays if the rest make room within t
   put(edit tree, "g2", "r1/a#0 r1/a#2 r1/a#4 r2/c#1")
   put(edit tree, "g3", "r1/a#1", priority: 2)
   expect follow(edit tree, group("new", 5, 5, :within("rack")), ["g0", "g2"]) == "r1"
+}
+
+// Returns a full tree. Each group is given with how many members it has in each location.
+fn full_of(groups: [(Text, List<(Text, Int)>)]) -> Tree {
+  var used = Map<Text, Int>(), tree = racks([])
+  for (_, shares) in groups {
+    for (path, members) in shares { used.get_or_insert(path, 0) += members }
+  }
+
+  for path, places in used { tree.add(path_of(path), places) }
+  for (name, shares) in groups {
+    var places = List<Text>()
+    for (path, members) in shares {
+      used[path] -= members
+      places.append(List.filled_by(members, member => "{path}#{used[path] + member}"))
+    }
+
+    put(edit tree, name, places.join(" "))
+  }
+
+  tree
+}
+
+test "lists are compared before their groups get a last chance to stay" {
+  var tree = full_of([
+    ("a", [("r1", 8), ("r2", 8)]),
+    ("b", [("r2", 7), ("r4", 8)]),
+    ("c", [("r2", 7), ("r5", 8)]),
+    ("d", [("r1", 1), ("r2", 2)]),
+    ("e", [("r1", 1)]),
+  ])
+
+  // The list of r1 loses 20 members. Then "e" stays, since the other 19 make room in r2.
+  request = group("new", 10, 5, :within("rack"))
+  expect tree.place(request) == :would_displace(["a", "d"])
+
+  // A host whose list loses 20 ties with r1, so it's chosen.
+  tree.add(["r3", "h"], 20)
+  seat(edit tree, group("twenty", 20, priority: 1))
+  expect tree.place(request) == :would_displace(["twenty"])
 }
 
 test "on 8 full racks, a request for 32 anywhere is proposed the same as one within a rack" {
