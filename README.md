@@ -50,16 +50,22 @@ the request again. demo/main.stet does that: run it with `stet run demo/main.ste
 A bad call fails with a `Problem`, and changes nothing. A tree is a plain value, so you can try a
 request on a copy. NOTES.md says how ties are broken, and how a proposal is chosen.
 
+A proposal looks at every branch within the spread. It prefers to displace the lowest priority, then
+to lose the fewest members, and then to clear the narrowest branch. So closeness only breaks ties,
+and a request that fits in the free places within its spread displaces nobody.
+
 A proposal names no group that could be spared, but that doesn't mean the fewest members possible.
 `place` looks for one group that would do instead, and not for a better choice of two or more. If a
 host is full with groups of 4, 3, 3 and 1, at one priority, a request for 5 names both groups of 3,
 though the 4 and the 1 would do. The gap can be wide. If a full host has a group of 100, and one
 member of each of 101 groups of 99, a request for 101 there loses 9,999 members where 199 would do.
 
-`place` scans the levels that it tries, and reads every group if the request doesn't fit. On 100,000
-hosts of 8 places, a placement took about 0.15 ms, and clearing a rack among 120,000 groups about
-40 ms. Places that have never been taken use no memory. But each member does, about 75 bytes and a
-copy of its path, so limit a size that comes from outside if your locations are huge.
+`place` scans the levels that it tries, and reads every group if the request doesn't fit. A proposal
+reads them again for each level within its spread. On 100,000 hosts of 8 places, a placement took
+about 0.15 ms, and clearing a rack among 120,000 groups about 50 ms. On 20,000 full hosts with 40,000
+groups, a proposal took 10 to 50 ms. Places that have never been taken use no memory. But each member
+does, about 75 bytes and a copy of its path, so limit a size that comes from outside if your
+locations are huge.
 
 ## What's proved
 These hold for every tree and request. Every call ends, and `Tree.new`, `room`, `group` and `groups`
@@ -100,7 +106,8 @@ The claims are on the calls in placement.stet, and those that span several calls
 
 ## What's only tested
 - Which proposal is chosen among those with the lowest highest priority: the branch that it starts
-  from, and the groups that it spares.
+  from, including that a narrower one wins a tie, and the groups that it spares.
+- That a proposal is quick on a large tree, which test/proposal_speed.stet times.
 - How a group is divided among the parts of its branch, and the order of its places.
 - Which `Problem` a bad call fails with, and its wording.
 - That giving out a released place is quick, however many places its location has taken.
