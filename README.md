@@ -62,10 +62,10 @@ member of each of 101 groups of 99, a request for 101 there loses 9,999 members 
 
 `place` scans the levels that it tries, and reads every group if the request doesn't fit. A proposal
 reads them again for each level within its spread. On 100,000 hosts of 8 places, a placement took
-about 0.15 ms, and clearing a rack among 120,000 groups about 50 ms. On 20,000 full hosts with 40,000
-groups, a proposal took 10 to 50 ms. Places that have never been taken use no memory. But each member
-does, about 75 bytes and a copy of its path, so limit a size that comes from outside if your
-locations are huge.
+about 0.15 ms, and clearing a rack among 120,000 groups about 50 ms. On 20,000 full hosts with
+40,000 groups, a proposal took 10 to 50 ms. Places that have never been taken use no memory. But
+each member does, about 75 bytes and a copy of its path, so limit a size that comes from outside if
+your locations are huge.
 
 ## What's proved
 These hold for every tree and request. Every call ends, and `Tree.new`, `room`, `group` and `groups`
