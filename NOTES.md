@@ -8,7 +8,7 @@ None.
 2. No place is given twice.
 3. My group is never spread wider than I allow, nor over a wider level when one narrower branch
    could hold it.
-4. Of the branches on that level that could hold my group, it gets the snuggest.
+4. Of the branches on that level that could hold my new group, it gets the snuggest.
 5. My group is only named to leave for one of higher priority, and never if it could be spared.
 6. If the groups that a proposal names leave, mine fits. I'm told that there's no room only when
    displacing every lower priority wouldn't make any.
@@ -16,6 +16,12 @@ None.
 8. A location has exactly the places that I gave it, whatever is added, placed or released later.
 9. A proposal never loses more members than one group has, if that group's leaving alone would make
    the room and its priority is no higher than the proposal's highest.
+10. Placing and moving never give anyone a closed place. A place is *closed* while its location, or
+    any location around it, is closed, even if the place was added later.
+11. Closing or reopening never takes a place from a group.
+12. A move leaves my whole group on open places, or it changes nothing. It touches no other group.
+    Rules 2 and 3 hold for it, with the group's own open places counted as room.
+13. Every rule about proposals holds with closed locations, and for moves.
 
 ## Other rules
 - Of two equally snug branches, the one that was added first is chosen.
@@ -47,6 +53,27 @@ None.
 - A proposal may take longer in step with the number of levels within its spread, but not with
   branches times groups. On 20,000 full hosts with 40,000 groups, it takes tens of milliseconds.
 - A displaced group leaves whole, with its members in other branches, and isn't placed elsewhere.
+- Closed places aren't room. They count in no branch's room, fit or snugness, even once released.
+  So a leaving group makes room only by its open places, though all its members count as lost.
+- Closing returns all groups with a place in that branch, in sparing order. Closing it again only
+  returns that list, up to date.
+- Reopening undoes the closing of just that path, and does nothing if it wasn't itself closed.
+- The closed locations are listed in the order that they came into the tree. Only those that are
+  themselves closed are listed.
+- A move goes in five steps.
+  1. A branch within the spread can hold the group if its room, plus the group's own open places in
+     it, is enough for all members. Take the narrowest level that has such a branch.
+  2. On that level, choose the branch where the group has the most open places already, then the one
+     with the least room, then the one added first.
+  3. Members on open places in that branch stay where they are. The others get places in it, divided
+     as for a new group of that many that was given that branch, and give up their old places.
+  4. Each member keeps its position in the group's list, and those that move take the new places in
+     list order. The group keeps its priority and its age.
+  5. If no branch can hold it, the answer is the one that I'd get by releasing the group and
+     requesting it again, with its size and priority and this spread. But nothing changes.
+- On 20,000 hosts with 40,000 groups, closing, reopening, listing the closed locations and moving
+  each take tens of milliseconds at most.
+- Restoring may use closed places that no group has, since that group is already running there.
 - A restored group counts as new, so restore groups in the order that `groups()` gave them.
 - A location gets its places once. Adding it again fails, unless it had none.
 - A group needs at least one member, and a name that no placed group has. Names are compared exactly.
