@@ -99,6 +99,10 @@ pub fn Tree.new(levels: [Text]) -> Tree fails Problem {
     }
   }
 
+  claim if succeeds {
+    every path: List<Text> { not result.is_closed_itself(path) }
+  }
+
   for at, name in levels {
     if levels[..at].has(name) { fail :duplicate_level(name) }
   }
@@ -137,6 +141,9 @@ pub fn Tree.add(edit self, path: [Text], places: Int) fails Problem {
   // No group gains or loses a place, and the locations that they're in keep their paths.
   claim identical(@roster.tenants, old @roster.tenants) and @roster.space.extends(was, path)
   claim @levels == old @levels
+  claim every other: List<Text> {
+    @is_closed_itself(other) == (old self).is_closed_itself(other)
+  }
 
   if path.size > @levels.size { fail :path_too_long(path) }
   if places < 0 { fail :negative_places(places) }
@@ -156,7 +163,7 @@ pub fn Tree.add(edit self, path: [Text], places: Int) fails Problem {
   }
 }
 
-// Returns how many places are free in the branch at `path`. The empty path is the whole tree.
+// Returns how many open places are free in the branch at `path`. The empty path is the whole tree.
 pub fn Tree.room(self, path: [Text]) -> Size fails Problem {
   spec space = @roster.space
 
@@ -171,6 +178,37 @@ pub fn Tree.room(self, path: [Text]) -> Size fails Problem {
   id = @roster.space.layout.find(path) else fail :unknown_location(path)
   proof room_is_free_inside(space, id)
   @roster.space.room[id]
+}
+
+// Takes the location at `path` out of use, with all that's inside it or is added to it later. Its
+// places are no longer room, but groups keep those that they have.
+pub fn Tree.close(edit self, path: [Text]) fails Problem {
+  claim terminates
+  claim fails == (old @roster.space.layout.find(path) is none)
+  claim if succeeds { @is_after_setting(old self, path, true) } else { identical(self, old self) }
+
+  branch = @roster.space.layout.find(path) else fail :unknown_location(path)
+  @roster.set_closed(branch, true)
+}
+
+// Undoes the closing of just this path. Locations around it or inside it that you closed stay so.
+pub fn Tree.reopen(edit self, path: [Text]) fails Problem {
+  claim terminates
+  claim fails == (old @roster.space.layout.find(path) is none)
+  claim if succeeds { @is_after_setting(old self, path, false) } else { identical(self, old self) }
+
+  branch = @roster.space.layout.find(path) else fail :unknown_location(path)
+  @roster.set_closed(branch, false)
+}
+
+// Returns the paths that are themselves closed, in the order that they came into the tree.
+pub fn Tree.closed_locations(self) -> List<List<Text>> {
+  claim terminates
+  claim never panics
+  claim every path: List<Text> { result.has(path) == @is_closed_itself(path) }
+
+  closed = @roster.space.layout.locations.filter(location => location.is_closed_itself)
+  closed.map(location => location.path)
 }
 
 // Gives the group a place for each member, in the snuggest branch on the narrowest level that can
@@ -208,6 +246,7 @@ pub fn Tree.place(edit self, request: Request) -> Outcome fails Problem {
       and is_first_of_its_room(was.space, branch)
   }
 
+  claim if succeeds and result is :placed(placement) { (old self).are_open(placement.places) }
   claim if succeeds and result is :placed(_) {
     are_lowest_free(was.space, @roster.tenants[request.name].spots)
   }
@@ -341,8 +380,8 @@ pub fn Tree.groups(self) -> List<Group> {
   tenants.map(tenant => @describe(tenant))
 }
 
-// Gives a group exactly the places that it lists, however they're spread. Use it for groups that
-// are already running, as when you restart or build a new tree because some locations have gone.
+// Gives a group exactly the places that it lists, however they're spread, and even if they're
+// closed. Use it for groups that are already running, as when you restart or build a new tree.
 pub fn Tree.restore(edit self, group: Group) fails Problem {
   claim terminates
   claim @has_locations_of(old self)
@@ -376,7 +415,37 @@ fn Tree.describe(self, tenant: Tenant) -> Group {
   Group { name: tenant.name, priority: tenant.priority, places }
 }
 
-// The levels, the locations and their numbers of places are as they were in the earlier tree.
+spec fn Tree.is_closed_itself(self, path: List<Text>) -> Bool {
+  @roster.space.layout.find(path) is some(id)
+    and @roster.space.layout.locations[id].is_closed_itself
+}
+
+// No path that's closed leads to any of the places.
+spec fn Tree.are_open(self, places: [Place]) -> Bool {
+  every place in places {
+    every path: List<Text> {
+      if @is_closed_itself(path) { not path.is_prefix_of(place.location) }
+    }
+  }
+}
+
+// This is the earlier tree with just this path closed or reopened. Every group has its places
+// still.
+spec fn Tree.is_after_setting(self, earlier: Tree, path: [Text], is_closed: Bool) -> Bool {
+  was = earlier.roster
+  @levels == earlier.levels
+    and identical(@roster.tenants, was.tenants)
+    and identical(@roster.space.places, was.space.places)
+    and was.space.layout.find(path) is some(branch)
+    and @roster.space.layout.is_after_setting(was.space.layout, branch, is_closed)
+    and every other: List<Text> {
+      @is_closed_itself(other)
+        == if other == path { is_closed } else { earlier.is_closed_itself(other) }
+    }
+}
+
+// The levels, the locations, their numbers of places and which are closed are as they were in the
+// earlier tree.
 spec fn Tree.has_locations_of(self, earlier: Tree) -> Bool {
   @levels == earlier.levels and @roster.space.has_shape_of(earlier.roster.space)
 }

@@ -163,7 +163,7 @@ fn cheapest_on_level(space: Space, lesser: [Tenant], size: Int, depth: Size) -> 
   cheapest
 }
 
-// How many places a tenant has in one branch. `tenant` is a position in the lesser tenants.
+// How many open places a tenant has in one branch. `tenant` is a position in the lesser tenants.
 data Stake { tenant: Size, places: Size }
 
 spec fn places_of(stakes: [Stake]) -> Int { stakes.sum(stake => stake.places) }
@@ -179,7 +179,7 @@ spec fn staked_from(lesser: [Tenant], stakes: [Stake], priority: Int) -> Int {
   })
 }
 
-// How many places in a branch belong to tenants of this priority or a higher one.
+// How many open places in a branch belong to tenants of this priority or a higher one.
 spec fn share_from(layout: Layout, tenants: [Tenant], priority: Int, branch: Size) -> Int {
   tenants.sum(tenant => if tenant.priority >= priority {
     share_in(layout, tenant.spots, branch)
@@ -194,7 +194,7 @@ spec fn tenants_of(lesser: [Tenant], stakes: [Stake]) -> [Tenant] {
   stakes.map(stake => lesser[stake.tenant])
 }
 
-// There's one stake for each of the tenants that has places in the branch, and it counts them all.
+// There's one stake for each tenant that has open places in the branch, and it counts them all.
 spec fn are_stakes_in(layout: Layout, tenants: [Tenant], stakes: [Stake], branch: Size) -> Bool {
   stakes.all_distinct(stake => stake.tenant)
     and (every stake in stakes {
@@ -293,7 +293,7 @@ fn stakes_by_branch(space: Space, lesser: [Tenant], trial: Trial) -> List<List<S
           )
       }
 
-      branch = space.layout.branch_at(spot.location, trial.depth) else continue
+      branch = space.layout.open_branch_at(spot.location, trial.depth) else continue
       if trial.room[branch] < trial.size { continue }
 
       if edit stakes[branch].last() is some(stake) and stake.tenant == at {

@@ -72,24 +72,25 @@ fn snuggest(room: [Size], branches: [Size], size: Int) -> Size? {
   best
 }
 
-// Returns `count` free places in a branch. The location's own places go first, since no group that
-// needs a narrower branch can use them.
+// Returns `count` free and open places in a branch. The location's own places go first, since no
+// group that needs a narrower branch can use them.
 pub fn pick_spots(space: Space, branch: Size, count: Size) -> List<Spot> {
   proved require branch < space.room.size and count <= space.room[branch]
   decreases space.layout.levels.size - space.layout.depth(branch)
   claim terminates
   claim result.size == count and result.all_distinct(spot => spot)
   claim every spot in result {
-    space.is_free(spot) and space.layout.is_inside(spot.location, branch)
+    space.is_free(spot) and space.layout.is_open_inside(spot.location, branch)
   }
 
   claim are_lowest_free(space, result)
 
   own = space.places[branch]
-  var spots = own.first_free(min(count, own.free)).map(number => Spot { location: branch, number })
+  own_count = if space.layout.locations[branch].is_open { min(count, own.free) } else { 0 }
+  var spots = own.first_free(own_count).map(number => Spot { location: branch, number })
   shares = share_out(space.room, space.layout.locations[branch].parts, count - spots.size)
   for at, share in shares {
-    invariant spots.size == min(count, own.free) + shares[..at].sum(done => done.count)
+    invariant spots.size == own_count + shares[..at].sum(done => done.count)
     invariant are_lowest_free(space, spots)
 
     invariant every spot in spots {

@@ -1,5 +1,5 @@
-// The shape of a tree: which location is inside which. A location's id is its position in
-// `locations`, and a *branch* is a location together with all that's inside it.
+// The shape of a tree: which location is inside which, and which are closed. A location's id is its
+// position in `locations`, and a *branch* is a location together with all that's inside it.
 
 // The id of the location that has all the others inside it. Its path is empty.
 pub const root = 0
@@ -8,6 +8,8 @@ pub data Location {
   path: List<Text>,
   lineage: List<Size>,  // The ids on the way from the root to this location, including both.
   parts: List<Size>,    // The locations directly inside this one, in the order they were added.
+  is_closed_itself: Bool = false,
+  is_open: Bool = true,  // Neither it nor any location around it is closed.
 }
 
 pub type Layout {
@@ -45,6 +47,9 @@ pub type Layout {
   claim every level in @levels { level.is_sorted() }
   claim every id, location in @locations { @ids.get(location.path) == id }
   claim every path, id in @ids { id < @locations.size and @locations[id].path == path }
+  claim every location in @locations {
+    location.is_open == every outer in location.lineage { not @locations[outer].is_closed_itself }
+  }
 
 pub spec fn parent_of(location: Location) -> Size? {
   location.lineage.get(location.lineage.size - 2)
@@ -56,10 +61,20 @@ pub spec fn Layout.is_inside(self, id: Size, branch: Size) -> Bool {
   @locations.get(id) is some(location) and location.lineage.has(branch)
 }
 
+pub spec fn Layout.is_open(self, id: Size) -> Bool {
+  @locations.get(id) is some(location) and location.is_open
+}
+
+// The location's free places count as room in the branch.
+pub spec fn Layout.is_open_inside(self, id: Size, branch: Size) -> Bool {
+  @is_inside(id, branch) and @is_open(id)
+}
+
 // Returns a layout that has only the root, and takes paths of up to `max_depth` names.
 pub fn Layout.new(max_depth: Size) -> Layout {
   claim result.levels.size == max_depth + 1
   claim result.locations.size == 1 and result.locations[root].parts.is_empty()
+  claim not result.locations[root].is_closed_itself
 
   var levels = List.filled(max_depth + 1, List<Size>()), ids = Map<List<Text>, Size>()
   levels[0].push(root)
@@ -77,14 +92,16 @@ pub fn Layout.find(self, path: [Text]) -> Size? {
   try @ids.get(path)
 }
 
-// Returns the branch at `depth` that a location is in, or none if its path is shorter than that.
-pub fn Layout.branch_at(self, id: Size, depth: Size) -> Size? {
+// Returns the branch at `depth` in which a location's free places count as room. There's none if
+// the location is closed, or its path is shorter than that.
+pub fn Layout.open_branch_at(self, id: Size, depth: Size) -> Size? {
   proved require id < @locations.size
   claim if result is some(branch) { branch < @locations.size }
   claim every branch in 0..@locations.size {
-    (result == branch) == (@depth(branch) == depth and @is_inside(id, branch))
+    (result == branch) == (@depth(branch) == depth and @is_open_inside(id, branch))
   }
 
+  if not @locations[id].is_open { return none }
   try @locations[id].lineage.get(depth)
 }
 
@@ -96,15 +113,17 @@ pub fn Layout.add_part(edit self, parent: Size, name: Str) -> Size {
   claim result == old @locations.size and @locations.size == result + 1
   claim @levels.size == old @levels.size
   claim @locations[result].path == (old @locations)[parent].path + [name]
-  claim @locations[result].parts.is_empty()
+  claim @locations[result].parts.is_empty() and not @locations[result].is_closed_itself
   claim every id, was in old @locations {
     @locations[id].path == was.path
       and @locations[id].lineage == was.lineage
+      and @locations[id].is_closed_itself == was.is_closed_itself
+      and @locations[id].is_open == was.is_open
       and @locations[id].parts == if id == parent { was.parts + [result] } else { was.parts }
   }
 
   id = @locations.size
-  var part = Location { ..@locations[parent], parts: [] }
+  var part = Location { ..@locations[parent], parts: [], is_closed_itself: false }
   part.path.push(name)
   part.lineage.push(id)
 
@@ -113,6 +132,31 @@ pub fn Layout.add_part(edit self, parent: Size, name: Str) -> Size {
   @ids[part.path] = id
   @locations.push(part)
   id
+}
+
+// Closes or reopens just this location. Those inside it stay closed if they're closed themselves.
+pub fn Layout.set_closed(edit self, branch: Size, is_closed: Bool) {
+  proved require branch < @locations.size
+  claim @is_after_setting(old self, branch, is_closed)
+
+  @locations[branch].is_closed_itself = is_closed
+  for id in 0..@locations.size {
+    is_open = @locations[id].lineage.all(outer => not @locations[outer].is_closed_itself)
+    @locations[id].is_open = is_open
+  }
+}
+
+// This is the earlier layout, with just this one location closed or reopened.
+pub spec fn Layout.is_after_setting(self, earlier: Layout, branch: Size, is_closed: Bool) -> Bool {
+  @levels == earlier.levels
+    and @locations.size == earlier.locations.size
+    and every id, was in earlier.locations {
+      @locations[id].path == was.path
+        and @locations[id].lineage == was.lineage
+        and @locations[id].parts == was.parts
+        and @locations[id].is_closed_itself
+          == if id == branch { is_closed } else { was.is_closed_itself }
+    }
 }
 
 // Whatever is in a branch, apart from the branch's own location, is in exactly one of its parts.

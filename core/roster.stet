@@ -45,6 +45,7 @@ pub spec fn Roster.is_newest(self, name: Str) -> Bool {
 pub fn Roster.new(max_depth: Size) -> Roster {
   claim result.space.layout.levels.size == max_depth + 1 and result.tenants.is_empty()
   claim result.space.places.size == 1 and result.space.total_capacity() == 0
+  claim every location in result.space.layout.locations { not location.is_closed_itself }
 
   Roster { space: Space.new(max_depth), tenants: Map(), arrivals: 0 }
 }
@@ -68,6 +69,14 @@ pub fn Roster.add_location(edit self, path: [Text], capacity: Size) {
 
   id = @space.find_or_add(path)
   @space.furnish(id, capacity)
+}
+
+pub fn Roster.set_closed(edit self, branch: Size, is_closed: Bool) {
+  proved require branch < @space.places.size
+  claim @space.layout.is_after_setting(old @space.layout, branch, is_closed)
+  claim identical(@space.places, old @space.places) and identical(@tenants, old @tenants)
+
+  @space.set_closed(branch, is_closed)
 }
 
 pub fn Roster.admit(edit self, name: Str, priority: Int, take spots: List<Spot>) {

@@ -1,4 +1,4 @@
-// The places of every location, and how many are free in each branch.
+// The places of every location, and how many are free and open in each branch.
 
 import ./layout { Layout, inside_one_part, root }
 import ./places { Places }
@@ -15,9 +15,9 @@ pub type Space {
   pub readonly room: List<Size>,
 }
   claim @places.size == @layout.locations.size and @room.size == @layout.locations.size
-  // A branch's room is its location's own free places, plus the room of its parts.
+  // A branch's room is its location's own free places if it's open, plus the room of its parts.
   claim every id, location in @layout.locations {
-    @room[id] == @places[id].free + room_in(@room, location.parts)
+    @room[id] == open_and_free(@layout, @places, id) + room_in(@room, location.parts)
   }
   claim @places.sum(places => places.capacity) <= Size.largest()
 
@@ -25,13 +25,17 @@ pub spec fn room_in(room: [Size], branches: [Size]) -> Int {
   branches.sum(branch => room.get(branch) else 0)
 }
 
-// The free places of all the locations in a branch, or just of those whose ids are below `end`.
+pub spec fn open_and_free(layout: Layout, places: [Places], id: Size) -> Int {
+  if layout.is_open(id) and places.get(id) is some(own) { own.free } else { 0 }
+}
+
+// The free places of the open locations in a branch, or just of those whose ids are below `end`.
 pub spec fn Space.free_inside(self, branch: Size, end: Int) -> Int {
   claim result >= 0
 
   if not 0 < end <= @places.size { return 0 }
   @free_inside(branch, end - 1)
-    + if @layout.is_inside(end - 1, branch) { @places[end - 1].free } else { 0 }
+    + if @layout.is_open_inside(end - 1, branch) { @places[end - 1].free } else { 0 }
 }
 
 pub spec fn Space.is_free(self, spot: Spot) -> Bool {
@@ -49,32 +53,35 @@ pub spec fn Space.capacity_at(self, path: List<Text>) -> Size? {
 
 pub spec fn Space.total_capacity(self) -> Int { @places.sum(places => places.capacity) }
 
-// Both have the same locations, and each has the same number of places in both.
+// Both have the same locations, with the same numbers of places, and the same ones are closed.
 pub spec fn Space.has_shape_of(self, other: Space) -> Bool {
   identical(@layout, other.layout)
     and every id, places in @places { places.capacity == other.places[id].capacity }
 }
 
-// This has the earlier one's locations under the same ids. Any others are on the way to `path`.
+// This has the earlier one's locations under the same ids. Any others are on the way to `path`, and
+// aren't closed themselves.
 pub spec fn Space.extends(self, earlier: Space, path: [Text]) -> Bool {
   @places.size >= earlier.places.size and every id, location in @layout.locations {
     if id < earlier.places.size {
       location.path == earlier.layout.locations[id].path
+        and location.is_closed_itself == earlier.layout.locations[id].is_closed_itself
     } else {
-      location.path.is_prefix_of(path)
+      location.path.is_prefix_of(path) and not location.is_closed_itself
     }
   }
 }
 
-// How many of the spots are in a branch.
+// How many of the spots are open and in a branch, which is the room that it gains if they're freed.
 pub spec fn share_in(layout: Layout, spots: [Spot], branch: Size) -> Int {
-  spots.count(spot => layout.is_inside(spot.location, branch))
+  spots.count(spot => layout.is_open_inside(spot.location, branch))
 }
 
 pub fn Space.new(max_depth: Size) -> Space {
   claim result.layout.levels.size == max_depth + 1
   claim every spot: Spot { not result.is_held(spot) }
   claim result.places.size == 1 and result.places[root].capacity == 0
+  claim not result.layout.locations[root].is_closed_itself
 
   Space { layout: Layout.new(max_depth), places: [Places.new(0)], room: [0] }
 }
@@ -109,8 +116,11 @@ fn Space.add_part(edit self, parent: Size, name: Str) -> Size {
   claim @layout.locations[result].path == (old @layout).locations[parent].path + [name]
   claim @layout.levels.size == old @layout.levels.size
   claim @places[result].capacity == 0 and @total_capacity() == (old self).total_capacity()
-  claim every id, was in old @places {
-    identical(@places[id], was) and @layout.locations[id].path == (old @layout).locations[id].path
+  claim not @layout.locations[result].is_closed_itself
+  claim every id, was in old @layout.locations {
+    identical(@places[id], (old @places)[id])
+      and @layout.locations[id].path == was.path
+      and @layout.locations[id].is_closed_itself == was.is_closed_itself
   }
 
   @places.push(Places.new(0))
@@ -182,25 +192,48 @@ pub fn Space.vacate(edit self, spots: [Spot]) {
   }
 }
 
+// Closes or reopens just this location, and counts every branch's room again.
+pub fn Space.set_closed(edit self, branch: Size, is_closed: Bool) {
+  proved require branch < @places.size
+  claim @layout.is_after_setting(old @layout, branch, is_closed) and identical(@places, old @places)
+
+  @layout.set_closed(branch, is_closed)
+  @room = count_room(@layout, @places)
+}
+
+fn count_room(layout: Layout, places: [Places]) -> List<Size> {
+  proved require places.size == layout.locations.size
+  proved require places.sum(own => own.capacity) <= Size.largest()
+  claim result.size == places.size
+  claim every id, location in layout.locations {
+    result[id] == open_and_free(layout, places, id) + room_in(result, location.parts)
+  }
+
+  var room = List.filled(places.size, Size(0))
+  for id, own in places { change_room(edit room, layout, id, own.free) }
+  room
+}
+
 // Records that the location `id` has gained or lost free places, in each branch that has it inside.
+// Those of a closed location count nowhere.
 fn change_room(edit room: List<Size>, layout: Layout, id: Size, change: Int) {
   proved require room.size == layout.locations.size and id < room.size
-  proved require every branch in layout.locations[id].lineage {
-    0 <= room[branch] + change <= Size.largest()
-  }
+  proved require not layout.is_open(id)
+    or every branch in layout.locations[id].lineage { 0 <= room[branch] + change <= Size.largest() }
 
   claim room.size == old room.size
   claim every branch, was in old room {
-    room[branch] == was + if layout.is_inside(id, branch) { change } else { 0 }
+    room[branch] == was + if layout.is_open_inside(id, branch) { change } else { 0 }
   }
 
   claim every branch, location in layout.locations {
     room[branch] - room_in(room, location.parts)
       == (old room)[branch]
         - room_in(old room, location.parts)
-        + if branch == id { change } else { 0 }
+        + if branch == id and layout.is_open(id) { change } else { 0 }
   }
 
+  if not layout.locations[id].is_open { return }
   for branch in layout.locations[id].lineage { room[branch] += change }
 
   prove every branch, location in layout.locations {

@@ -177,7 +177,7 @@ pub fn Trial.new(space: Space, leaving: [Tenant], size: Int, depth: Size) -> Tri
   trial
 }
 
-// Counts the spots as free if `change` is 1, or as taken again if it's -1.
+// Counts the open spots as free if `change` is 1, or as taken again if it's -1.
 fn Trial.change(edit self, layout: Layout, spots: [Spot], change: Int) {
   proved require @room.size == layout.locations.size and (change == 1 or change == -1)
   proved require every spot in spots { spot.location < layout.locations.size }
@@ -189,7 +189,7 @@ fn Trial.change(edit self, layout: Layout, spots: [Spot], change: Int) {
   }
 
   for spot in spots {
-    branch = layout.branch_at(spot.location, @depth) else continue
+    branch = layout.open_branch_at(spot.location, @depth) else continue
     room = @room[branch].checked_add(change) else panic("a tree has at most 2^56 places")
     @roomy += Int(room >= @size) - Int(@room[branch] >= @size)
     @room[branch] = room

@@ -19,6 +19,10 @@ pub fn shown(places: [Place]) -> Text {
   places.map(place => "{place.location.join("/")}#{place.number}").join(" ")
 }
 
+pub fn places_of(tree: Tree, name: Str) -> Text {
+  shown(tree.group(name)?.places else panic("{name} isn't placed"))
+}
+
 // Places a group that has to fit, and returns its places, as in "r1/a#0 r1/a#1".
 pub fn seat(edit tree: Tree, request: Request) -> ignorable Text {
   :placed(placement) = tree.place(request) else panic("{request.name} wasn't placed")
