@@ -6,7 +6,7 @@ pub module
 // A panic would cost the caller its tree, so indexes and sums have to be proved, here and in core/.
 must only panic explicitly
 
-import ./core/displace { lesser_tenants, who_must_leave }
+import ./core/displace { lesser_tenants, names_inside, who_must_leave }
 import ./core/fit {
   are_lowest_free, is_first_of_its_room, is_tightest, pick_spots, tightest_branch,
 }
@@ -181,14 +181,23 @@ pub fn Tree.room(self, path: [Text]) -> Size fails Problem {
 }
 
 // Takes the location at `path` out of use, with all that's inside it or is added to it later. Its
-// places are no longer room, but groups keep those that they have.
-pub fn Tree.close(edit self, path: [Text]) fails Problem {
+// places are no longer room, but groups keep those that they have. Returns the names of all groups
+// with a place there, by higher priority, then larger, then older.
+pub fn Tree.close(edit self, path: [Text]) -> ignorable List<Text> fails Problem {
   claim terminates
   claim fails == (old @roster.space.layout.find(path) is none)
   claim if succeeds { @is_after_setting(old self, path, true) } else { identical(self, old self) }
+  claim if succeeds {
+    every name: Text { result.has(name) == @has_place_inside(name, path) }
+  }
+
+  claim if succeeds {
+    result.all_distinct(name => name) and in_sparing_order(tenants_named(@roster, result))
+  }
 
   branch = @roster.space.layout.find(path) else fail :unknown_location(path)
   @roster.set_closed(branch, true)
+  names_inside(@roster, branch)
 }
 
 // Undoes the closing of just this path. Locations around it or inside it that you closed stay so.
@@ -418,6 +427,12 @@ fn Tree.describe(self, tenant: Tenant) -> Group {
 spec fn Tree.is_closed_itself(self, path: List<Text>) -> Bool {
   @roster.space.layout.find(path) is some(id)
     and @roster.space.layout.locations[id].is_closed_itself
+}
+
+spec fn Tree.has_place_inside(self, name: Str, path: [Text]) -> Bool {
+  @roster.tenants.get(name) is some(tenant) and any spot in tenant.spots {
+    path.is_prefix_of(@roster.space.layout.locations[spot.location].path)
+  }
 }
 
 // No path that's closed leads to any of the places.

@@ -81,6 +81,24 @@ pub fn who_must_leave(roster: Roster, priority: Int, size: Int, depth: Size) -> 
   leaving
 }
 
+// Returns the names of the tenants that have a place in a branch, open or not, in sparing order.
+pub fn names_inside(roster: Roster, branch: Size) -> List<Text> {
+  claim result.all_distinct(name => name)
+  claim every name: Text {
+    result.has(name)
+      == (roster.tenants.get(name) is some(tenant)
+        and any spot in tenant.spots { roster.space.layout.is_inside(spot.location, branch) })
+  }
+
+  claim in_sparing_order(result.map(name => roster.tenants[name]))
+
+  locations = roster.space.layout.locations
+  var inside = roster.tenants.values()
+  inside.retain(tenant => tenant.spots.any(spot => locations[spot.location].lineage.has(branch)))
+  inside.sort_by(tenant => right_to_stay(tenant))
+  inside.map(tenant => tenant.name)
+}
+
 // A tenant with a lower key is spared sooner: the more important, then the larger, then the older.
 fn right_to_stay(tenant: Tenant) -> (i128, Int, Int) {
   (-i128(tenant.priority), -tenant.spots.size, tenant.arrival)

@@ -5,7 +5,7 @@ test "groups keep their closed places, which aren't room even once they're relea
   put(edit tree, "low", "r1/a#0", priority: 1)
   put(edit tree, "high", "r1/a#1 r1/b#0", priority: 3)
 
-  tree.close(["r1", "a"])
+  expect tree.close(["r1", "a"]) == ["high", "low"]
   expect places_of(tree, "low") == "r1/a#0" and places_of(tree, "high") == "r1/a#1 r1/b#0"
   expect tree.room(["r1", "a"]) == 0 and tree.room(["r1"]) == 3 and tree.room([]) == 9
   expect seat(edit tree, group("new", 2, spread: :within("host"))) == "r1/b#1 r1/b#2"
@@ -28,12 +28,28 @@ test "a rack and its host are closed and reopened separately" {
 
   put(edit tree, "g", "r1/b#1")
   expect put(edit tree, "h", "r1/b#1") fails :place_taken(at("r1/b", 1))
-  tree.close(["r1"])
+  expect tree.close(["r1"]) == ["g"]
 
   tree.reopen(["r1"])
   expect tree.room(["r1"]) == 4 and tree.closed_locations() == [["r1", "a"]]
   expect tree.close(["r9"]) fails :unknown_location(["r9"])
   expect tree.reopen(["r9"]) fails :unknown_location(["r9"])
+}
+
+test "closing names the groups there by higher priority, then larger, then older" {
+  var tree = racks([("r1", 1), ("r1/a", 5), ("r2/a", 2)])
+  put(edit tree, "gone", "r1/a#4")
+  put(edit tree, "old", "r1/a#0")
+  put(edit tree, "elsewhere", "r2/a#0", priority: 9)
+  put(edit tree, "least", "r1/a#3", priority: Int.min_value())
+  put(edit tree, "large", "r2/a#1 r1/a#1")
+  put(edit tree, "most", "r1#0", priority: Int.max_value())
+  put(edit tree, "new", "r1/a#2")
+  expect tree.close(["r1"]) == ["most", "large", "gone", "old", "new", "least"]
+
+  tree.release("gone")
+  expect tree.close(["r1"]) == ["most", "large", "old", "new", "least"]
+  expect tree.close(["r1", "a"]) == ["large", "old", "new", "least"]
 }
 
 test "a leaving group makes room only by its open places" {
