@@ -7,10 +7,22 @@ import random
 const levels: List<Text> = ["zone", "rack", "host"]
 
 // Each list is in the order that its items were added.
-type Model { paths: List<List<Text>> = [[]], places: List<Place> = [], groups: List<Group> = [] }
+type Model {
+  paths: List<List<Text>> = [[]],
+  places: List<Place> = [],
+  groups: List<Group> = [],
+  closed: List<List<Text>> = [],
+}
 
-// The places that would be free if the named groups left.
-fn Model.free(self, leaving: [Text] = []) -> List<Place> {
+fn Model.open(self, places: [Place]) -> List<Place> {
+  places.filter(place => not @closed.any(path => place.location.starts_with(path)))
+}
+
+// The open places that would be free if the named groups left.
+fn Model.free(self, leaving: [Text] = []) -> List<Place> { @open(@unused(leaving)) }
+
+// The same, with the closed ones too.
+fn Model.unused(self, leaving: [Text] = []) -> List<Place> {
   staying = @groups.filter(group => not leaving.has(group.name))
   @places.filter(place => not staying.any(group => group.places.has(place)))
 }
@@ -125,11 +137,7 @@ fn not_spared(groups: [Group], is_enough: fn([Text]) -> Bool) -> List<Group> {
 
 // The one proposal that NOTES.md allows, for a request that needs one.
 fn Model.proposal(self, request: Request) -> List<Text> {
-  // The sort is stable, so the older of two equal groups stays first.
-  lesser = @groups
-    .filter(group => group.priority < request.priority)
-    .sorted_by(group => (-group.priority, -group.places.size))
-
+  lesser = sparing_order(@groups.filter(group => group.priority < request.priority))
   branches = @paths.filter(path => {
     path.size >= depth_of(request.spread)
       and inside(@free(@names_below(request.priority)), path).size >= request.size
@@ -156,6 +164,11 @@ fn Model.list_for(self, lesser: [Group], branch: [Text], size: Int) -> List<Grou
   })
 
   if newest_first.min_by(group => group.places.size) is some(alone) { [alone] } else { list }
+}
+
+// The sort is stable, so the older of two equal groups stays first.
+fn sparing_order(groups: [Group]) -> List<Group> {
+  groups.sorted_by(group => (-group.priority, -group.places.size))
 }
 
 fn top_priority(groups: [Group]) -> Int { groups.map(group => group.priority).max() else never }
@@ -206,15 +219,15 @@ fn Both.release(edit self, name: Str) {
   @model.groups.retain(group => group.name != name)
 }
 
-// Restores a group to places that may be scattered, taken or repeated.
+// Restores a group to places that may be scattered, closed, taken or repeated.
 fn Both.restore(edit self, picks: [u8], priority: Int) {
   if picks.is_empty() or @model.places.is_empty() { return }
 
   @requests += 1
   places = picks.map(pick => @model.places[pick % @model.places.size])
   group = Group { name: "group {@requests}", priority, places }
-  free = @model.free()
-  if Set.of(places).size == places.size and places.all(place => free.has(place)) {
+  unused = @model.unused()
+  if Set.of(places).size == places.size and places.all(place => unused.has(place)) {
     @tree.restore(group)
     @model.groups.push(group)
   } else {
@@ -222,8 +235,20 @@ fn Both.restore(edit self, picks: [u8], priority: Int) {
   }
 }
 
+fn Both.close(edit self, path: [Text]) {
+  hit = @model.groups.filter(group => not inside(group.places, path).is_empty())
+  expect @tree.close(path) == sparing_order(hit).map(group => group.name)
+  @model.closed.push_unique(path)
+}
+
+fn Both.reopen(edit self, path: [Text]) {
+  @tree.reopen(path)
+  @model.closed.retain(other => other != path)
+}
+
 fn Both.check_state(self) {
   expect @tree.groups() == @model.groups
+  expect @tree.closed_locations() == @model.paths.filter(path => @model.closed.has(path))
 
   free = @model.free()
   for path in @model.paths { expect @tree.room(path) == inside(free, path).size }
@@ -241,6 +266,8 @@ type Step =
   | place(Members, Priority, Depth, Bool)
   | release(u8)
   | restore(List<u8>, Priority)
+  | close(u8)
+  | reopen(u8)
 
 test "any steps keep the rules" (hosts: [Capacity; 8], steps: List<Step>) {
   var both = Both { tree: Tree.new(levels) }
@@ -257,6 +284,8 @@ test "any steps keep the rules" (hosts: [Capacity; 8], steps: List<Step>) {
         if not groups.is_empty() { both.release(groups[pick % groups.size].name) }
       }
       :restore(picks, priority) => both.restore(picks, priority)
+      :close(pick) => both.close(both.model.paths[pick % both.model.paths.size])
+      :reopen(pick) => both.reopen(both.model.paths[pick % both.model.paths.size])
     }
 
     both.check_state()
@@ -285,6 +314,30 @@ test "a tree that stays crowded for a long time keeps the rules" {
   expect both.proposals >= 20
 }
 
+test "a crowded tree whose locations close and reopen keeps the rules" {
+  var rng = random.new(each(0..10)), both = Both { tree: Tree.new(levels) }
+  for step in 0..400 {
+    if step < 12 or step % 50 == 0 {
+      depth = if rng.below(8) == 0 { rng.below(3) } else { 3 }
+      both.add(List.filled_by(depth, level => "{rng.below(2 + level)}"), 1 + rng.below(6))
+    }
+
+    model = both.model
+    match rng.below(12) {
+      0 | 1 => if rng.choice(model.groups) is some(group) { both.release(group.name) }
+      2 => both.restore(List.filled_by(2, _ => u8(rng.below(256))), rng.below(6))
+      3 => both.close(rng.choice(model.paths) else never)
+      4 | 5 => if model.closed.size > 1 { both.reopen(rng.choice(model.closed) else never) }
+      else =>
+        both.place(1 + rng.below(1 + rng.below(10)), rng.below(6), rng.below(4), rng.below(2) == 0)
+    }
+
+    both.check_state()
+  }
+
+  expect both.proposals >= 10
+}
+
 // Costs only tie, and sparing only reaches another branch, where many groups share a priority and
 // are scattered. The histories above seldom get there.
 test "a tree that's full of scattered groups gets the model's proposals" {
@@ -307,6 +360,7 @@ test "a tree that's full of scattered groups gets the model's proposals" {
 
   // A release changes the order in which the tree stores the others.
   both.release(both.model.groups[0].name)
+  if each(false, true) { both.close(["1", "1", "5"]) }
   for depth in 0..=levels.size {
     for size in 5..=9 { both.place(size, 2, depth, follows_proposal: false) }
   }
