@@ -11,6 +11,7 @@ import ./core/fit {
   are_lowest_free, is_first_of_its_room, is_tightest, pick_spots, tightest_branch,
 }
 import ./core/layout { Layout, outer_exists }
+import ./core/relocate { can_hold, find_refuge, gather_in, is_best_refuge }
 import ./core/roster { Roster, Tenant }
 import ./core/space { Space, Spot, room_is_free_inside, share_in }
 import ./core/spare {
@@ -32,8 +33,11 @@ pub type Spread = within(Text) | anywhere
 pub data Place { location: List<Text>, number: Int }
 
 pub data Placement {
-  branch: List<Text>,   // The path of the narrowest branch that has all the places.
-  places: List<Place>,  // One for each member. Those in one branch are next to each other.
+  // The path of the narrowest branch that has all the places.
+  branch: List<Text>,
+  // One for each member. `place` lists those in one branch next to each other, and `move` keeps
+  // each member's position.
+  places: List<Place>,
 }
 
 // A group that holds places.
@@ -43,7 +47,7 @@ pub type Outcome =
   | placed(Placement)
   // The group would fit if all these groups left, and not if any of them stayed. Each has a lower
   // priority. They're listed by higher priority, then larger, then older. To act on it, release
-  // them and place the group again.
+  // them and place or move the group again.
   | would_displace(List<Text>)
   // The group wouldn't fit within its spread even if every group of a lower priority left.
   | no_room
@@ -306,10 +310,7 @@ pub fn Tree.place(edit self, request: Request) -> Outcome fails Problem {
 
   if request.size < 1 { fail :no_members(request.name) }
   if @roster.tenants.has(request.name) { fail :duplicate_group(request.name) }
-  depth = match request.spread {
-    :anywhere => 0
-    :within(level) => 1 + (@levels.find(level) else fail :unknown_level(level))
-  }
+  depth = @depth_of(request.spread)
 
   branch = tightest_branch(@roster.space, request.size, depth) else {
     leaving = who_must_leave(@roster, request.priority, request.size, depth) else return :no_room
@@ -319,13 +320,79 @@ pub fn Tree.place(edit self, request: Request) -> Outcome fails Problem {
   }
 
   spots = pick_spots(@roster.space, branch, request.size)
-  placement = Placement {
-    branch: @roster.space.layout.locations[branch].path,
-    places: places_at(@roster.space.layout, spots),
-  }
-
+  placement = placement_at(@roster.space.layout, branch, spots)
   @roster.admit(request.name, request.priority, spots)
   :placed(placement)
+}
+
+// Gets a placed group onto open places, on the narrowest level that can hold it. There it takes the
+// branch where most of its members are already, and those stay put. If no branch can hold it, this
+// changes nothing, and returns what `place` would if the group were released and requested again.
+pub fn Tree.move(edit self, name: Str, spread: Spread) -> Outcome fails Problem {
+  spec was = old @roster
+  spec widest = widest_depth(old @levels, spread)
+
+  claim terminates
+  claim fails == (not was.tenants.has(name) or widest is none)
+  claim @has_locations_of(old self)
+
+  // The whole group ends on open places or nothing changes, and no other group is touched.
+  claim if succeeds and result is :placed(placement) {
+    @roster.tenants.get(name) is some(tenant)
+      and tenant.priority == was.tenants[name].priority
+      and tenant.arrival == was.tenants[name].arrival
+      and tenant.spots.size == was.tenants[name].spots.size
+      and are_places_at(@roster.space.layout, placement.places, tenant.spots)
+      and (old self).are_open(placement.places)
+  } else {
+    identical(self, old self)
+  }
+
+  claim every other: Text {
+    other == name or @roster.tenants.get(other) == was.tenants.get(other)
+  }
+
+  // Its places are all in the best branch within its spread, and members that were on open places
+  // there haven't moved.
+  claim if succeeds and result is :placed(placement) {
+    widest is some(depth)
+      and placement.branch.size >= depth
+      and (every place in placement.places { placement.branch.is_prefix_of(place.location) })
+      and was.space.layout.find(placement.branch) is some(branch)
+      and is_best_refuge(was.space, was.tenants[name].spots, branch)
+      and every at, spot in was.tenants[name].spots {
+        if was.space.layout.is_open_inside(spot.location, branch) {
+          @roster.tenants[name].spots[at] == spot
+        }
+      }
+  }
+
+  // A group that some branch within its spread can hold is always placed.
+  claim if succeeds and result is not :placed(_) and widest is some(depth) {
+    every branch in 0..was.space.room.size {
+      was.space.layout.depth(branch) < depth
+        or not can_hold(was.space, was.tenants[name].spots, branch)
+    }
+  }
+
+  claim if succeeds and result is not :placed(_) { result == (old self).ask_again(name, spread) }
+
+  tenant = @roster.tenants.get(name) else fail :unknown_group(name)
+  depth = @depth_of(spread)
+  branch = find_refuge(@roster.space, tenant.spots, depth) else return @ask_again(name, spread)
+
+  spots = gather_in(@roster.space, tenant.spots, branch)
+  placement = placement_at(@roster.space.layout, branch, spots)
+  @roster.reseat(name, spots)
+  :placed(placement)
+}
+
+// Returns the answer to releasing a group and requesting it again, which it tries on a copy.
+fn Tree.ask_again(self, name: Str, spread: Spread) -> Outcome fails Problem {
+  tenant = @roster.tenants.get(name) else fail :unknown_group(name)
+  var trial = copy self
+  trial.release(name)
+  trial.place(Request { name, size: tenant.spots.size, priority: tenant.priority, spread })
 }
 
 // Takes a group out of the tree, and frees its places.
@@ -414,6 +481,13 @@ pub fn Tree.restore(edit self, group: Group) fails Problem {
   if @roster.tenants.has(group.name) { fail :duplicate_group(group.name) }
   spots = free_spots_at(@roster.space, group.places)
   @roster.admit(group.name, group.priority, spots)
+}
+
+fn Tree.depth_of(self, spread: Spread) -> Size fails Problem {
+  match spread {
+    :anywhere => 0
+    :within(level) => 1 + (@levels.find(level) else fail :unknown_level(level))
+  }
 }
 
 fn Tree.describe(self, tenant: Tenant) -> Group {
@@ -570,6 +644,13 @@ spec fn are_free(space: Space, places: [Place]) -> Bool {
       and 0 <= place.number < space.places[id].capacity
       and not space.places[id].is_held(place.number)
   }
+}
+
+fn placement_at(layout: Layout, branch: Size, spots: [Spot]) -> Placement {
+  proved require branch < layout.locations.size
+  proved require every spot in spots { spot.location < layout.locations.size }
+
+  Placement { branch: layout.locations[branch].path, places: places_at(layout, spots) }
 }
 
 fn places_at(layout: Layout, spots: [Spot]) -> List<Place> {

@@ -97,6 +97,23 @@ pub fn Roster.admit(edit self, name: Str, priority: Int, take spots: List<Spot>)
   @arrivals += 1
 }
 
+// Gives a tenant these spots in place of its own. It keeps its priority and its age.
+pub fn Roster.reseat(edit self, name: Str, take spots: List<Spot>) {
+  proved require @tenants.has(name) and spots.all_distinct(spot => spot)
+  proved require every spot in spots { @space.is_free(spot) or @tenants[name].spots.has(spot) }
+  claim @tenants.get(name) == Tenant { ..(old @tenants)[name], spots: old spots }
+  claim every other: Text {
+    other == name or @tenants.get(other) == (old @tenants).get(other)
+  }
+
+  claim @space.has_shape_of(old @space)
+
+  edit tenant = @tenants.get(name) else never
+  @space.vacate(tenant.spots)
+  @space.hold(spots)
+  tenant.spots = spots
+}
+
 pub fn Roster.release(edit self, name: Str) {
   require @tenants.has(name)
   claim not @tenants.has(name)

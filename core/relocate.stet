@@ -1,0 +1,112 @@
+// Chooses the branch that a placed group moves to, and the places that it has there.
+
+import ./fit { pick_spots }
+import ./layout { Layout }
+import ./space { Space, Spot, share_in }
+
+// The branch's room and the group's own open places in it are enough for all the members.
+pub spec fn can_hold(space: Space, spots: [Spot], branch: Size) -> Bool {
+  branch < space.room.size
+    and space.room[branch] + share_in(space.layout, spots, branch) >= spots.size
+}
+
+// No branch on a narrower level can hold the group, and none on this one that can is preferred.
+pub spec fn is_best_refuge(space: Space, spots: [Spot], branch: Size) -> Bool {
+  can_hold(space, spots, branch) and every other in 0..space.room.size {
+    if can_hold(space, spots, other) {
+      space.layout.depth(other) < space.layout.depth(branch)
+        or (space.layout.depth(other) == space.layout.depth(branch)
+          and not is_preferred(space, spots, other, branch))
+    }
+  }
+}
+
+// The group has more open places in it than in the other, or else it has less room, or else it was
+// added first.
+spec fn is_preferred(space: Space, spots: [Spot], branch: Size, other: Size) -> Bool {
+  require branch < space.room.size and other < space.room.size
+
+  own = share_in(space.layout, spots, branch)
+  others_own = share_in(space.layout, spots, other)
+  if own != others_own { return own > others_own }
+  if space.room[branch] != space.room[other] { return space.room[branch] < space.room[other] }
+  branch < other
+}
+
+// Returns the best branch at depth `widest` or deeper for the group that has these spots.
+pub fn find_refuge(space: Space, spots: [Spot], widest: Size) -> Size? {
+  proved require every spot in spots { spot.location < space.room.size }
+  claim if result is some(branch) {
+    is_best_refuge(space, spots, branch) and space.layout.depth(branch) >= widest
+  } else {
+    every branch in 0..space.room.size {
+      space.layout.depth(branch) < widest or not can_hold(space, spots, branch)
+    }
+  }
+
+  own = shares_by_branch(space.layout, spots)
+  for depth in reverse widest..space.layout.levels.size {
+    able =
+      space.layout.levels[depth].filter(branch => space.room[branch] + own[branch] >= spots.size)
+    if able.min_by(branch => (-own[branch], space.room[branch], branch)) is some(best) {
+      return best
+    }
+  }
+
+  none
+}
+
+// Returns how many of the spots are open and in each branch.
+fn shares_by_branch(layout: Layout, spots: [Spot]) -> List<Size> {
+  proved require every spot in spots { spot.location < layout.locations.size }
+  claim result.size == layout.locations.size
+  claim every branch, share in result { share == share_in(layout, spots, branch) }
+
+  var shares = List.filled(layout.locations.size, Size(0))
+  for spot in spots {
+    location = layout.locations[spot.location]
+    if not location.is_open { continue }
+    for branch in location.lineage { shares[branch] += 1 }
+  }
+
+  shares
+}
+
+// Returns the group's spots once it's in the branch. Members on open places there stay, and the
+// others take new ones in their order.
+pub fn gather_in(space: Space, spots: [Spot], branch: Size) -> List<Spot> {
+  proved require can_hold(space, spots, branch)
+  proved require spots.all_distinct(spot => spot) and every spot in spots { space.is_held(spot) }
+  claim result.size == spots.size and result.all_distinct(spot => spot)
+  claim every spot in result { space.layout.is_open_inside(spot.location, branch) }
+  claim every at, spot in spots {
+    if space.layout.is_open_inside(spot.location, branch) {
+      result[at] == spot
+    } else {
+      space.is_free(result[at])
+    }
+  }
+
+  // The places that they give up are closed or elsewhere, so they add nothing to the branch's room.
+  moving = spots.count(spot => not can_stay(space.layout, spot, branch))
+  fresh = pick_spots(space, branch, moving)
+
+  var gathered = List<Spot>(), moved = 0
+  for spot in spots {
+    if can_stay(space.layout, spot, branch) {
+      gathered.push(spot)
+    } else {
+      gathered.push(fresh[moved])
+      moved += 1
+    }
+  }
+
+  gathered
+}
+
+fn can_stay(layout: Layout, spot: Spot, branch: Size) -> Bool {
+  proved require spot.location < layout.locations.size
+
+  location = layout.locations[spot.location]
+  location.is_open and location.lineage.has(branch)
+}
