@@ -46,6 +46,10 @@ fn depth_of(spread: Spread) -> Int {
   1 + (levels.find(level) else never)
 }
 
+fn spread_at(depth: Int) -> Spread {
+  if depth == 0 { :anywhere } else { :within(levels[depth - 1]) }
+}
+
 fn Model.fits(self, request: Request, leaving: [Text]) -> Bool {
   rooms(@free(leaving), depth_of(request.spread)).any((_, room) => room >= request.size)
 }
@@ -102,6 +106,25 @@ fn Model.divide(self, free: [Place], branch: [Text], count: Int) -> List<Place> 
   }
 
   places
+}
+
+// The one placement that NOTES.md allows for a move, or none if no branch can hold the group.
+fn Model.destination(self, group: Group, spread: Spread) -> Placement? {
+  free = @free()
+  own = @open(group.places)
+  able = @paths.filter(path => {
+    path.size >= depth_of(spread)
+      and inside(free, path).size + inside(own, path).size >= group.places.size
+  })
+
+  branch = try able.min_by(path => (-path.size, -inside(own, path).size, inside(free, path).size))
+  staying = inside(own, branch)
+  var fresh = @divide(free, branch, group.places.size - staying.size), places = List<Place>()
+  for place in group.places {
+    places.push(if staying.has(place) { place } else { fresh.remove(0) })
+  }
+
+  Placement { branch, places }
 }
 
 fn Model.check_proposal(self, request: Request, names: [Text]) {
@@ -175,7 +198,14 @@ fn top_priority(groups: [Group]) -> Int { groups.map(group => group.priority).ma
 
 fn members(groups: [Group]) -> Int { groups.sum(group => group.places.size) }
 
-type Both { tree: Tree, model: Model = Model {}, requests: Int = 0, proposals: Int = 0 }
+type Both {
+  tree: Tree,
+  model: Model = Model {},
+  requests: Int = 0,
+  proposals: Int = 0,
+  moves: Int = 0,
+  move_proposals: Int = 0,
+}
 
 fn Both.add(edit self, path: [Text], places: Int) {
   if @model.places.any(place => place.location == path) {
@@ -190,8 +220,7 @@ fn Both.add(edit self, path: [Text], places: Int) {
 
 fn Both.place(edit self, size: Int, priority: Int, depth: Int, follows_proposal: Bool) {
   @requests += 1
-  spread: Spread = if depth == 0 { :anywhere } else { :within(levels[depth - 1]) }
-  request = Request { name: "group {@requests}", size, priority, spread }
+  request = Request { name: "group {@requests}", size, priority, spread: spread_at(depth) }
 
   var outcome = @tree.place(request)
   if outcome is :would_displace(names) {
@@ -211,6 +240,35 @@ fn Both.place(edit self, size: Int, priority: Int, depth: Int, follows_proposal:
     @model.groups.push(Group { name: request.name, priority, places: placement.places })
   } else {
     expect not @model.fits(request, @model.names_below(priority))
+  }
+}
+
+fn Both.move(edit self, at: Int, depth: Int, follows_proposal: Bool) {
+  group = @model.groups[at]
+  spread = spread_at(depth)
+  request = Request { name: group.name, size: group.places.size, priority: group.priority, spread }
+  released = Model { ..@model, groups: @model.groups.filter(other => other.name != group.name) }
+
+  var outcome = @tree.move(group.name, spread)
+  if outcome is :would_displace(names) {
+    @move_proposals += 1
+    released.check_proposal(request, names)
+    expect names == released.proposal(request)
+    if not follows_proposal { return }
+
+    for name in names { @release(name) }
+    outcome = @tree.move(group.name, spread)
+    expect outcome is :placed(_)
+  }
+
+  if outcome is :placed(placement) {
+    expect placement == @model.destination(group, spread)
+    expect @model.open(placement.places) == placement.places
+    if placement.places != group.places { @moves += 1 }
+    edit moved = @model.groups.first_where(other => other.name == group.name) else never
+    moved.places = placement.places
+  } else {
+    expect not released.fits(request, released.names_below(group.priority))
   }
 }
 
@@ -268,6 +326,7 @@ type Step =
   | restore(List<u8>, Priority)
   | close(u8)
   | reopen(u8)
+  | move(u8, Depth, Bool)
 
 test "any steps keep the rules" (hosts: [Capacity; 8], steps: List<Step>) {
   var both = Both { tree: Tree.new(levels) }
@@ -286,6 +345,10 @@ test "any steps keep the rules" (hosts: [Capacity; 8], steps: List<Step>) {
       :restore(picks, priority) => both.restore(picks, priority)
       :close(pick) => both.close(both.model.paths[pick % both.model.paths.size])
       :reopen(pick) => both.reopen(both.model.paths[pick % both.model.paths.size])
+      :move(pick, depth, follows) => {
+        groups = both.model.groups
+        if not groups.is_empty() { both.move(pick % groups.size, depth, follows) }
+      }
     }
 
     both.check_state()
@@ -314,20 +377,23 @@ test "a tree that stays crowded for a long time keeps the rules" {
   expect both.proposals >= 20
 }
 
-test "a crowded tree whose locations close and reopen keeps the rules" {
+test "a crowded tree whose locations close and whose groups move keeps the rules" {
   var rng = random.new(each(0..10)), both = Both { tree: Tree.new(levels) }
-  for step in 0..400 {
+  for step in 0..600 {
     if step < 12 or step % 50 == 0 {
       depth = if rng.below(8) == 0 { rng.below(3) } else { 3 }
       both.add(List.filled_by(depth, level => "{rng.below(2 + level)}"), 1 + rng.below(6))
     }
 
     model = both.model
-    match rng.below(12) {
+    match rng.below(18) {
       0 | 1 => if rng.choice(model.groups) is some(group) { both.release(group.name) }
       2 => both.restore(List.filled_by(2, _ => u8(rng.below(256))), rng.below(6))
       3 => both.close(rng.choice(model.paths) else never)
       4 | 5 => if model.closed.size > 1 { both.reopen(rng.choice(model.closed) else never) }
+      6..=11 => if not model.groups.is_empty() {
+        both.move(rng.below(model.groups.size), rng.below(4), rng.below(2) == 0)
+      }
       else =>
         both.place(1 + rng.below(1 + rng.below(10)), rng.below(6), rng.below(4), rng.below(2) == 0)
     }
@@ -335,7 +401,7 @@ test "a crowded tree whose locations close and reopen keeps the rules" {
     both.check_state()
   }
 
-  expect both.proposals >= 10
+  expect both.proposals >= 10 and both.moves >= 10 and both.move_proposals >= 3
 }
 
 // Costs only tie, and sparing only reaches another branch, where many groups share a priority and
