@@ -6,11 +6,11 @@ pub module
 // A panic would cost the caller its tree, so indexes and sums have to be proved, here and in core/.
 must only panic explicitly
 
-import ./core/displace { lesser_tenants, names_inside, who_must_leave }
+import ./core/displace { lesser_tenants, tenants_inside, who_must_leave }
 import ./core/fit {
   are_lowest_free, is_first_of_its_room, is_tightest, pick_spots, tightest_branch,
 }
-import ./core/layout { Layout, outer_exists }
+import ./core/layout { Layout, closed_all_through, inside_by_path, outer_exists }
 import ./core/relocate { can_hold, find_refuge, gather_in, is_best_refuge }
 import ./core/roster { Roster, Tenant }
 import ./core/space { Space, Spot, room_is_free_inside, share_in }
@@ -201,7 +201,16 @@ pub fn Tree.close(edit self, path: [Text]) -> ignorable List<Text> fails Problem
 
   branch = @roster.space.layout.find(path) else fail :unknown_location(path)
   @roster.set_closed(branch, true)
-  names_inside(@roster, branch)
+  inside = tenants_inside(@roster, branch)
+  names = inside.map(tenant => tenant.name)
+  prove tenants_named(@roster, names) == inside
+  prove every id, location in @roster.space.layout.locations {
+    @roster.space.layout.is_inside(id, branch) == path.is_prefix_of(location.path)
+  } by {
+    inside_by_path(@roster.space.layout, id, branch)
+  }
+
+  names
 }
 
 // Undoes the closing of just this path. Locations around it or inside it that you closed stay so.
@@ -219,6 +228,11 @@ pub fn Tree.closed_locations(self) -> List<List<Text>> {
   claim terminates
   claim never panics
   claim every path: List<Text> { result.has(path) == @is_closed_itself(path) }
+  claim every at in 1..result.size {
+    @roster.space.layout.find(result[at - 1]) is some(earlier)
+      and @roster.space.layout.find(result[at]) is some(later)
+      and earlier < later
+  }
 
   closed = @roster.space.layout.locations.filter(location => location.is_closed_itself)
   closed.map(location => location.path)
@@ -321,6 +335,7 @@ pub fn Tree.place(edit self, request: Request) -> Outcome fails Problem {
 
   spots = pick_spots(@roster.space, branch, request.size)
   placement = placement_at(@roster.space.layout, branch, spots)
+  proof open_by_path(self, spots, placement.places)
   @roster.admit(request.name, request.priority, spots)
   :placed(placement)
 }
@@ -383,6 +398,7 @@ pub fn Tree.move(edit self, name: Str, spread: Spread) -> Outcome fails Problem 
 
   spots = gather_in(@roster.space, tenant.spots, branch)
   placement = placement_at(@roster.space.layout, branch, spots)
+  proof open_by_path(self, spots, placement.places)
   @roster.reseat(name, spots)
   :placed(placement)
 }
@@ -606,6 +622,23 @@ internal proof fn one_is_not_enough(earlier: Tree, tree: Tree, request: Request,
     if tree.roster.space.layout.depth(branch) >= depth { room < request.size }
   } by {
     narrower_is_no_help(was.space, [was.tenants[name]], request.size, depth, branch)
+  }
+}
+
+proof fn open_by_path(tree: Tree, spots: [Spot], places: [Place]) {
+  spec layout = tree.roster.space.layout
+
+  require are_places_at(layout, places, spots),
+    every spot in spots { layout.is_open(spot.location) }
+
+  claim tree.are_open(places)
+
+  prove every at, spot in spots {
+    every path: List<Text> {
+      if tree.is_closed_itself(path) { not path.is_prefix_of(places[at].location) }
+    }
+  } by {
+    if layout.find(path) is some(branch) { closed_all_through(layout, branch, spot.location) }
   }
 }
 

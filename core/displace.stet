@@ -2,7 +2,7 @@
 
 import ./layout { Layout }
 import ./roster { Roster, Tenant }
-import ./space { Space, share_in }
+import ./space { Space, Spot, share_in }
 import ./spare {
   Trial, in_sparing_order, live_in, makes_room, members_of, narrower_is_no_help, needs_priority,
   room_below, room_without, spare_the_rest, would_do_instead,
@@ -81,22 +81,31 @@ pub fn who_must_leave(roster: Roster, priority: Int, size: Int, depth: Size) -> 
   leaving
 }
 
-// Returns the names of the tenants that have a place in a branch, open or not, in sparing order.
-pub fn names_inside(roster: Roster, branch: Size) -> List<Text> {
-  claim result.all_distinct(name => name)
-  claim every name: Text {
-    result.has(name)
-      == (roster.tenants.get(name) is some(tenant)
-        and any spot in tenant.spots { roster.space.layout.is_inside(spot.location, branch) })
+// Returns the tenants that have a place in a branch, open or not, in sparing order.
+pub fn tenants_inside(roster: Roster, branch: Size) -> List<Tenant> {
+  spec layout = roster.space.layout
+
+  claim result.all_distinct(tenant => tenant.name) and in_sparing_order(result)
+  claim every tenant in result { roster.tenants.get(tenant.name) == tenant }
+  claim every _, tenant in roster.tenants {
+    result.has(tenant) == any spot in tenant.spots { layout.is_inside(spot.location, branch) }
   }
 
-  claim in_sparing_order(result.map(name => roster.tenants[name]))
-
-  locations = roster.space.layout.locations
   var inside = roster.tenants.values()
-  inside.retain(tenant => tenant.spots.any(spot => locations[spot.location].lineage.has(branch)))
-  inside.sort_by(tenant => right_to_stay(tenant))
-  inside.map(tenant => tenant.name)
+  inside.retain(tenant => tenant.spots.any(spot => is_in(roster.space.layout, spot, branch)))
+  prove inside.all_distinct(tenant => tenant.name)
+  prove every tenant in inside { roster.tenants.get(tenant.name) == tenant }
+  prove every _, tenant in roster.tenants {
+    inside.has(tenant) == any spot in tenant.spots { layout.is_inside(spot.location, branch) }
+  }
+
+  inside.sorted_by(tenant => right_to_stay(tenant))
+}
+
+fn is_in(layout: Layout, spot: Spot, branch: Size) -> Bool {
+  claim result == layout.is_inside(spot.location, branch)
+
+  layout.locations.get(spot.location) is some(location) and location.lineage.has(branch)
 }
 
 // A tenant with a lower key is spared sooner: the more important, then the larger, then the older.

@@ -183,3 +183,26 @@ pub proof fn outer_exists(layout: Layout, path: [Text], outer: List<Text>) {
     prove layout.locations[layout.locations[id].lineage[outer.size]].path == outer
   }
 }
+
+// A location is closed if any location on its path is.
+pub proof fn closed_all_through(layout: Layout, branch: Size, id: Size) {
+  require branch < layout.locations.size, id < layout.locations.size
+  claim if layout.locations[branch].is_closed_itself and layout.is_open(id) {
+    not layout.locations[branch].path.is_prefix_of(layout.locations[id].path)
+  }
+
+  inside_by_path(layout, id, branch)
+}
+
+// A location is in a branch exactly when its path starts with the branch's.
+pub proof fn inside_by_path(layout: Layout, id: Size, branch: Size) {
+  require id < layout.locations.size, branch < layout.locations.size
+
+  spec outer = layout.locations[branch].path
+  spec location = layout.locations[id]
+  claim layout.is_inside(id, branch) == outer.is_prefix_of(location.path)
+
+  if outer.is_prefix_of(location.path) {
+    prove layout.locations[location.lineage[outer.size]].path == outer
+  }
+}

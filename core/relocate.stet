@@ -88,14 +88,30 @@ pub fn gather_in(space: Space, spots: [Spot], branch: Size) -> List<Spot> {
   }
 
   // The places that they give up are closed or elsewhere, so they add nothing to the branch's room.
-  moving = spots.count(spot => not can_stay(space.layout, spot, branch))
+  moving = spots.size - spots.count(spot => can_stay(space.layout, spot, branch))
+  prove moving == spots.size - share_in(space.layout, spots, branch)
   fresh = pick_spots(space, branch, moving)
 
   var gathered = List<Spot>(), moved = 0
-  for spot in spots {
+  for at, spot in spots {
+    invariant gathered.size == at and gathered.all_distinct(each => each)
+    invariant moved == at - share_in(space.layout, spots[..at], branch) and moved <= fresh.size
+    invariant every done, was in spots[..at] {
+      if space.layout.is_open_inside(was.location, branch) {
+        gathered[done] == was
+      } else {
+        fresh[..moved].has(gathered[done])
+      }
+    }
+
     if can_stay(space.layout, spot, branch) {
+      prove not fresh.has(spot) and not gathered.has(spot)
       gathered.push(spot)
     } else {
+      prove share_in(space.layout, spots, branch)
+        == share_in(space.layout, spots[..at], branch)
+          + share_in(space.layout, spots[at + 1..], branch)
+      prove not gathered.has(fresh[moved])
       gathered.push(fresh[moved])
       moved += 1
     }
@@ -106,6 +122,7 @@ pub fn gather_in(space: Space, spots: [Spot], branch: Size) -> List<Spot> {
 
 fn can_stay(layout: Layout, spot: Spot, branch: Size) -> Bool {
   proved require spot.location < layout.locations.size
+  claim result == layout.is_open_inside(spot.location, branch)
 
   location = layout.locations[spot.location]
   location.is_open and location.lineage.has(branch)

@@ -30,7 +30,7 @@ pub type Roster {
       any _, tenant in @tenants { tenant.spots.has(spot) }
     }
   }
-  claim every name, tenant in @tenants { tenant.name == name }
+  claim every name, tenant in @tenants { tenant.name == name and not tenant.spots.is_empty() }
   // No two groups are equally old.
   claim every _, tenant in @tenants { tenant.arrival < @arrivals }
   claim every name, tenant in @tenants {
@@ -80,7 +80,7 @@ pub fn Roster.set_closed(edit self, branch: Size, is_closed: Bool) {
 }
 
 pub fn Roster.admit(edit self, name: Str, priority: Int, take spots: List<Spot>) {
-  proved require not @tenants.has(name)
+  proved require not @tenants.has(name) and not spots.is_empty()
   proved require spots.all_distinct(spot => spot) and every spot in spots { @space.is_free(spot) }
   claim @tenants.get(name) is some(tenant)
     and tenant.priority == priority
@@ -99,7 +99,7 @@ pub fn Roster.admit(edit self, name: Str, priority: Int, take spots: List<Spot>)
 
 // Gives a tenant these spots in place of its own. It keeps its priority and its age.
 pub fn Roster.reseat(edit self, name: Str, take spots: List<Spot>) {
-  proved require @tenants.has(name) and spots.all_distinct(spot => spot)
+  proved require @tenants.has(name) and not spots.is_empty() and spots.all_distinct(spot => spot)
   proved require every spot in spots { @space.is_free(spot) or @tenants[name].spots.has(spot) }
   claim @tenants.get(name) == Tenant { ..(old @tenants)[name], spots: old spots }
   claim every other: Text {

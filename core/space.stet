@@ -210,7 +210,17 @@ fn count_room(layout: Layout, places: [Places]) -> List<Size> {
   }
 
   var room = List.filled(places.size, Size(0))
-  for id, own in places { change_room(edit room, layout, id, own.free) }
+  for id, own in places {
+    invariant room.size == places.size
+    invariant every counted in room { counted <= places[..id].sum(done => done.capacity) }
+    invariant every branch, location in layout.locations {
+      room[branch] - room_in(room, location.parts)
+        == if branch < id { open_and_free(layout, places, branch) } else { 0 }
+    }
+
+    change_room(edit room, layout, id, own.free)
+  }
+
   room
 }
 

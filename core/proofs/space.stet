@@ -24,7 +24,7 @@ proof fn parts_follow(
   }
 }
 
-// The running count of a branch's room is the number of free places inside it.
+// The running count of a branch's room is the number of free and open places inside it.
 pub proof fn room_is_free_inside(space: Space, branch: Size) {
   require branch < space.room.size
   decreases space.layout.levels.size - space.layout.depth(branch)
@@ -45,7 +45,7 @@ proof fn free_inside_by_parts(space: Space, branch: Size, end: Size) {
   spec parts = space.layout.locations[branch].parts
   claim space.free_inside(branch, end)
     == parts.sum(part => space.free_inside(part, end))
-      + if branch < end { space.places[branch].free } else { 0 }
+      + if branch < end { open_and_free(space.layout, space.places, branch) } else { 0 }
 
   if end > 0 {
     free_inside_by_parts(space, branch, end - 1)
@@ -79,13 +79,15 @@ pub proof fn outer_has_more_room(space: Space, inner: Size, outer: Size) {
   }
 }
 
-// A branch has the free places of each location inside it, and lacks the taken ones.
+// A branch has the free places of each open location inside it, and lacks the taken ones.
 proof fn room_is_within_capacity(space: Space, id: Size) {
   require id < space.room.size
 
   spec own = space.places[id]
   claim every branch in space.layout.locations[id].lineage {
-    own.free <= space.room[branch] <= space.total_capacity() - (own.capacity - own.free)
+    if space.layout.is_open(id) {
+      own.free <= space.room[branch] <= space.total_capacity() - (own.capacity - own.free)
+    }
   } by {
     room_is_free_inside(space, branch)
     free_inside_is_within_capacity(space, id, branch, space.room.size)
@@ -93,7 +95,7 @@ proof fn room_is_within_capacity(space: Space, id: Size) {
 }
 
 proof fn free_inside_is_within_capacity(space: Space, id: Size, branch: Size, end: Size) {
-  require space.layout.is_inside(id, branch), end <= space.room.size
+  require space.layout.is_open_inside(id, branch), end <= space.room.size
   decreases end
 
   spec own = space.places[id]
