@@ -391,6 +391,9 @@ pub fn Tree.move(edit self, name: Str, spread: Spread) -> Outcome fails Problem 
   }
 
   claim if succeeds and result is not :placed(_) { result == (old self).ask_again(name, spread) }
+  claim if succeeds and result is :would_displace(names) and widest is some(depth) {
+    (old self).make_room_to_move(names, name, depth)
+  }
 
   tenant = @roster.tenants.get(name) else fail :unknown_group(name)
   depth = @depth_of(spread)
@@ -405,10 +408,32 @@ pub fn Tree.move(edit self, name: Str, spread: Spread) -> Outcome fails Problem 
 
 // Returns the answer to releasing a group and requesting it again, which it tries on a copy.
 fn Tree.ask_again(self, name: Str, spread: Spread) -> Outcome fails Problem {
+  claim if succeeds
+      and result is :would_displace(names)
+      and widest_depth(@levels, spread) is some(depth) {
+    @make_room_to_move(names, name, depth)
+  }
+
   tenant = @roster.tenants.get(name) else fail :unknown_group(name)
   var trial = copy self
   trial.release(name)
-  trial.place(Request { name, size: tenant.spots.size, priority: tenant.priority, spread })
+
+  spec released = trial.roster
+  outcome =
+    trial.place(Request { name, size: tenant.spots.size, priority: tenant.priority, spread })
+  prove if outcome is :would_displace(names) {
+    tenants_named(released, names) == tenants_named(@roster, names)
+  }
+
+  prove if outcome is :would_displace(names) {
+    every branch in 0..released.space.room.size {
+      room_without(released.space, tenants_named(released, names), branch)
+        == room_without(@roster.space, tenants_named(@roster, names), branch)
+          + share_in(@roster.space.layout, tenant.spots, branch)
+    }
+  }
+
+  outcome
 }
 
 // Takes a group out of the tree, and frees its places.
@@ -591,6 +616,20 @@ internal spec fn Tree.are_below(self, names: [Text], priority: Int) -> Bool {
   names.all_distinct(name => name) and every name in names {
     @roster.tenants.get(name) is some(tenant) and tenant.priority < priority
   }
+}
+
+// The named groups have lower priorities than the mover. If they left, a branch at `depth` could
+// hold it.
+spec fn Tree.make_room_to_move(self, names: [Text], mover: Str, depth: Int) -> Bool {
+  space = @roster.space
+  @roster.tenants.get(mover) is some(tenant)
+    and @are_below(names, tenant.priority)
+    and any branch in 0..space.room.size {
+      space.layout.depth(branch) == depth
+        and room_without(space, tenants_named(@roster, names), branch)
+            + share_in(space.layout, tenant.spots, branch)
+          >= tenant.spots.size
+    }
 }
 
 internal proof fn still_no_room(

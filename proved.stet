@@ -1,6 +1,6 @@
 // Rules that span several calls. This file is only here for its proofs, and users can't import it.
 
-import ./placement { Request, Tree, one_is_not_enough, still_no_room }
+import ./placement { Request, Spread, Tree, one_is_not_enough, still_no_room }
 
 // No place is given twice, either to two groups or to two members of one.
 pub proof fn no_place_is_given_twice(tree: Tree, name: Text, other_name: Text) {
@@ -86,4 +86,56 @@ pub fn release_one_instead(edit tree: Tree, request: Request, name: Text) -> Boo
   tree.release(name)
   proof one_is_not_enough(old tree, tree, request, name)
   tree.place(request) is not :placed(_)
+}
+
+// A move is placed exactly if releasing the group and requesting it again would be, and otherwise
+// it gets the very same answer. So every rule about proposals holds for moves too.
+pub fn request_again_instead(edit tree: Tree, name: Text, spread: Spread) -> Bool {
+  claim succeeds and result
+
+  group = tree.group(name) else return true
+  var other = copy tree
+  outcome = tree.move(name, spread) catch _ { return true }
+
+  other.release(name)
+  again = other.place(Request { name, size: group.places.size, priority: group.priority, spread })
+  if outcome is :placed(_) {
+    again is :placed(_)
+  } else {
+    again is not :placed(_) and again == outcome
+  }
+}
+
+// Once the groups that a move's proposal names are released, the same move is placed.
+pub fn follow_move_proposal(edit tree: Tree, name: Text, spread: Spread) -> Bool {
+  claim succeeds and result
+
+  outcome = tree.move(name, spread) catch _ { return true }
+  :would_displace(names) = outcome else return true
+  for at, named in names {
+    invariant tree.is_after_leaving(old tree, names[..at])
+
+    tree.release(named)
+  }
+
+  tree.move(name, spread) is :placed(_)
+}
+
+// Nobody is given a place in a location that's listed as closed, or anywhere inside it.
+pub fn place_while_closed(edit tree: Tree, request: Request, path: List<Text>) -> Bool {
+  claim succeeds and result
+
+  if not tree.closed_locations().has(path) { return true }
+  outcome = tree.place(request) catch _ { return true }
+  :placed(placement) = outcome else return true
+  placement.places.all(place => not place.location.starts_with(path))
+}
+
+// A group that's moved after I close a location has nothing left there.
+pub fn close_and_move(edit tree: Tree, path: List<Text>, name: Text, spread: Spread) -> Bool {
+  claim succeeds and result
+
+  _ = tree.close(path) catch _ { return true }
+  outcome = tree.move(name, spread) catch _ { return true }
+  outcome is not :placed(_) or not tree.close(path).has(name)
 }
