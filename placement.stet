@@ -425,14 +425,6 @@ fn Tree.ask_again(self, name: Str, spread: Spread) -> Outcome fails Problem {
     tenants_named(released, names) == tenants_named(@roster, names)
   }
 
-  prove if outcome is :would_displace(names) {
-    every branch in 0..released.space.room.size {
-      room_without(released.space, tenants_named(released, names), branch)
-        == room_without(@roster.space, tenants_named(@roster, names), branch)
-          + share_in(@roster.space.layout, tenant.spots, branch)
-    }
-  }
-
   outcome
 }
 

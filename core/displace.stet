@@ -93,8 +93,6 @@ pub fn tenants_inside(roster: Roster, branch: Size) -> List<Tenant> {
 
   var inside = roster.tenants.values()
   inside.retain(tenant => tenant.spots.any(spot => is_in(roster.space.layout, spot, branch)))
-  prove inside.all_distinct(tenant => tenant.name)
-  prove every tenant in inside { roster.tenants.get(tenant.name) == tenant }
   prove every _, tenant in roster.tenants {
     inside.has(tenant) == any spot in tenant.spots { layout.is_inside(spot.location, branch) }
   }

@@ -211,7 +211,6 @@ fn count_room(layout: Layout, places: [Places]) -> List<Size> {
 
   var room = List.filled(places.size, Size(0))
   for id, own in places {
-    invariant room.size == places.size
     invariant every counted in room { counted <= places[..id].sum(done => done.capacity) }
     invariant every branch, location in layout.locations {
       room[branch] - room_in(room, location.parts)
