@@ -1,7 +1,7 @@
 // Times closing, reopening and moving on 20,000 hosts with 40,000 groups. Each call should take
 // tens of milliseconds at most.
 
-import placement { Group, Outcome, Place, Spread, Tree }
+import placement { Group, Place, Spread, Tree }
 
 const hosts = 20_000
 

@@ -37,6 +37,19 @@ fn displace(edit tree: Tree, request: Request) {
   if tree.place(request) is not :placed(_) { panic("a useless proposal") }
 }
 
+// Closes a location, and moves one group off it after displacing any that are in the way.
+fn evacuate(edit tree: Tree, path: [Text], name: Str) -> Int {
+  if not tree.close(path).has(name) { panic("the group wasn't there") }
+  if tree.move(name, :anywhere) is :would_displace(names) {
+    for other in names { tree.release(other) }
+    _ = tree.move(name, :anywhere)
+  }
+
+  if tree.close(path).has(name) { panic("the group didn't move") }
+  tree.reopen(path)
+  1
+}
+
 fn time_cluster() {
   var tree = Tree.new(["zone", "rack", "host"])
   timed("add a host", () => add_hosts(edit tree))
@@ -63,6 +76,9 @@ fn time_cluster() {
     if rebuilt.room([]) != tree.room([]) { panic("the copy differs") }
     groups.size
   })
+
+  host = tree.group("half the tree")?.places[0].location else never
+  timed("move half the tree", () => evacuate(edit tree, host[..1], "half the tree"))
 }
 
 // Fills a tree with groups of one, and then displaces them all for one group.
@@ -92,4 +108,7 @@ fn main() {
   var deep = Tree.new(names)
   for depth in 0..=names.size { deep.add(names[..depth], 1) }
   timed("a thousand levels", () => replace_singles(deep))
+
+  _ = deep.place(Request { name: "deep", size: 400, priority: 0, spread: :anywhere })
+  timed("move up a thousand levels", () => evacuate(edit deep, names[..700], "deep"))
 }
