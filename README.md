@@ -43,9 +43,13 @@ the request again. demo/main.stet does that: run it with `stet run demo/main.ste
 | `add(path, places)` | Gives a location its places, numbered from 0. You can add locations at any time. A shorter path is for places that are in no narrower location, such as desks that are on a floor but in no room. |
 | `place(request)` | Takes a place for each member, in the branch with the least room that holds them all, on the narrowest level that has one. Otherwise it returns a proposal, or `:no_room`. A higher priority is more important. |
 | `release(name)` | Frees a group's places. |
-| `room(path)` | Counts the free places in a branch. `[]` is the whole tree. |
+| `room(path)` | Counts the free places in a branch that aren't closed. `[]` is the whole tree. |
 | `group(name)`, `groups()` | Return groups with their priorities and places. |
-| `restore(group)` | Gives a group exactly the places that it lists. Use it after a restart, or to move the groups to a new tree when locations have gone. |
+| `restore(group)` | Gives a group exactly the places that it lists, even closed ones. Use it after a restart, or to fill a new tree. |
+| `close(path)` | Takes a branch out of use, with any places that you add to it later. Groups keep the places that they have. Returns the names of those with a place there, by higher priority, then larger, then older. |
+| `reopen(path)` | Undoes the closing of just that path. A host that you closed stays closed when its rack reopens. |
+| `closed_locations()` | Returns the paths that are themselves closed, so that you can close them again after a restart. |
+| `move(name, spread)` | Gets a placed group onto open places, on the narrowest level that can hold it, in the branch where it has the most already. Otherwise it changes nothing, and returns a proposal, or `:no_room`. |
 
 A bad call fails with a `Problem`, and changes nothing. A tree is a plain value, so you can try a
 request on a copy. NOTES.md says how ties are broken, and how a proposal is chosen.
@@ -67,30 +71,95 @@ about 0.15 ms, and clearing a rack among 120,000 groups about 50 ms. On 20,000 f
 each member does, about 75 bytes and a copy of its path, so limit a size that comes from outside if
 your locations are huge.
 
+## When a host fails
+Close the host, move the groups that were on it, and reopen it when it's back.
+
+```stet
+import local/placement { Request, Tree }
+
+fn main() {
+  var tree = Tree.new(["rack", "host"])
+  tree.add(["r1", "a"], 2)
+  tree.add(["r1", "b"], 2)
+  tree.add(["r1", "c"], 2)
+  _ = tree.place(Request { name: "train", size: 4, priority: 7, spread: :within("rack") })
+
+  for name in tree.close(["r1", "a"]) {
+    match tree.move(name, :within("rack")) {
+      :placed(placement) => {
+        hosts = placement.places.map(place => place.location.join("/"))
+        Console.print("{name} is now on {hosts.join(", ")}")
+      }
+      :would_displace(names) => Console.print("{name} can move if {names.join(", ")} leaves")
+      :no_room => Console.print("{name} has nowhere to go")
+    }
+  }
+
+  Console.print("{tree.room([])} places are free while r1/a is down")
+  tree.reopen(["r1", "a"])
+  Console.print("{tree.room([])} places are free once it's back")
+}
+```
+```text
+train is now on r1/c, r1/c, r1/b, r1/b
+0 places are free while r1/a is down
+2 places are free once it's back
+```
+
+The two members on r1/b stayed where they were. Each member keeps its position in the group's list,
+so compare the list with the old one to see which to restart. A narrower level comes before staying
+put: if one host could hold all four, they'd all go there, even with nothing closed. A tree doesn't
+remember a group's spread, so you give it again. To act on a move's proposal, release the groups
+that it names, and `move` again.
+
+On 20,000 hosts with 40,000 groups, `close` took 2 to 8 ms, and `reopen`, `closed_locations` and a
+move that fits took under 1 ms. A move that doesn't fit works out its answer on a copy of the tree,
+which took 6 to 25 ms, and needs as much memory again while it runs.
+
 ## What's proved
-These hold for every tree and request. Every call ends, and `Tree.new`, `room`, `group` and `groups`
-never panic. In the other calls, every index is in range, and a branch's room can't overflow. The
-rules below cover each call that doesn't panic or run out of memory, and take it that Stet's own
-libraries do what they claim.
+These hold for every tree and request, whatever is closed. Every call ends, and `Tree.new`, `room`,
+`group`, `groups` and `closed_locations` never panic. In the other calls, every index is in range,
+and a branch's room can't overflow. The rules below cover each call that doesn't panic or run out of
+memory, and take it that Stet's own libraries do what they claim. Only open places are room.
 
 **Locations**
-- A new tree has no places and no groups.
+- A new tree has no places, no groups and nothing closed.
 - `add` gives a location exactly the places that you asked for, and every other location keeps its
   own. It's refused only for a path that's too long, a negative count, a location that already has
   places, or a total above 2^56.
-- `place`, `release` and `restore` leave the locations and their numbers of places as they were.
+- No other call changes the locations or their numbers of places.
 - No place is given twice, and a place is free exactly when no group has it. `room` counts the free
-  places in a branch.
+  places in a branch that aren't closed.
+
+**Closing**
+- `place` and `move` never give a place in a closed location, or anywhere inside one.
+- `close` and `reopen` change whether that one path is itself closed, and no other call closes or
+  reopens anything. Every group keeps its places. They're refused only for an unknown location.
+- `close` names exactly the groups that have a place in the branch, each once, by higher priority,
+  then larger, then older.
+- `closed_locations()` lists exactly the paths that are themselves closed, in the order that they
+  came into the tree.
 
 **Groups**
 - A group gets a place for each member, or nothing changes. No other group is touched.
 - `place` puts a group in one branch within its spread. No branch on a narrower level had room for
   it, and none on that level had room with less to spare. Of equally snug ones, it's the one that
   was added first. In each location, the group gets the lowest free numbers.
-- A valid request that fits in the free places within its spread is always placed.
+- A valid request that fits in the free, open places within its spread is always placed.
 - `restore` accepts a group exactly when its name is unused and it lists one or more places, all
   free and all different. The group gets just those.
 - `groups()` lists every group once, oldest first, with its priority and places.
+
+**Moves**
+- A move leaves the whole group on open places, with its priority and age, or nothing changes. No
+  other group is touched.
+- The group ends in one branch within the spread. No branch on a narrower level could hold it,
+  counting its own open places. Of those on that level that could, it's the one where it had the
+  most open places, then the one with the least room, then the one that was added first.
+- Members on open places in that branch keep those places, and their positions in the list.
+- A group that some branch within the spread can hold is always placed. Otherwise the answer is the
+  very one that releasing it and requesting it again would get, so the rules below hold for it. If
+  you release the groups that it names and move again, it's placed.
 
 **Proposals**
 - A proposal names only lower priorities. If any one of them stayed, the group would fit nowhere
@@ -107,13 +176,16 @@ The claims are on the calls in placement.stet, and those that span several calls
 ## What's only tested
 - Which proposal is chosen among those with the lowest highest priority: the branch that it starts
   from, including that a narrower one wins a tie, and the groups that it spares.
-- That a proposal is quick on a large tree, which test/proposal_speed.stet times.
-- How a group is divided among the parts of its branch, and the order of its places.
+- That proposals, closing and moving are quick on a large tree, which test/proposal_speed.stet and
+  test/closing_speed.stet time.
+- How a group is divided among the parts of its branch, and the order of its places. For a move,
+  that's which free places in the branch the members that move get.
 - Which `Problem` a bad call fails with, and its wording.
 - That giving out a released place is quick, however many places its location has taken.
-- That `add`, `place`, `release` and `restore` don't panic. A few counters are checked for overflow
-  at run time, and `place` uses stack for each level of the tree.
+- That `add`, `place`, `release`, `restore`, `close`, `reopen` and `move` don't panic. A few
+  counters are checked for overflow at run time, and `place` and `move` use stack for each level.
 
 tests/model.tests runs random histories on a tree and on a plain model of NOTES.md, and expects the
-very same placements and proposals from both. Its trees are small, so test/large_tree.stet runs
-large ones, where it checks only that groups are placed, proposals work and groups can be restored.
+very same placements, moves and proposals from both. Its trees are small, so test/large_tree.stet
+runs large ones, where it checks only that groups are placed, proposals work, and groups can be
+moved and restored.
