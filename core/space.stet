@@ -211,6 +211,7 @@ fn count_room(layout: Layout, places: [Places]) -> List<Size> {
 
   var room = List.filled(places.size, Size(0))
   for id, own in places {
+    invariant room.size == places.size  // The proof is slow without this.
     invariant every counted in room { counted <= places[..id].sum(done => done.capacity) }
     invariant every branch, location in layout.locations {
       room[branch] - room_in(room, location.parts)
@@ -243,7 +244,16 @@ fn change_room(edit room: List<Size>, layout: Layout, id: Size, change: Int) {
   }
 
   if not layout.locations[id].is_open { return }
-  for branch in layout.locations[id].lineage { room[branch] += change }
+
+  lineage = layout.locations[id].lineage
+  for depth, branch in lineage {
+    // The branches that are done have changed, each just once.
+    invariant room.size == old room.size and every other, was in old room {
+      room[other] == was + if lineage[..depth].has(other) { change } else { 0 }
+    }
+
+    room[branch] += change
+  }
 
   prove every branch, location in layout.locations {
     room_in(room, location.parts)
