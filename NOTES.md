@@ -1,14 +1,20 @@
 # Notes
 
 ## Open questions about the spec
-None.
+**Should being near ever spread a group over a wider level?** Say r1/a and r1/b have 2 places each,
+r2/c has 4, and I ask for 4 anywhere, near r1/a. The ticket's search stops at r1, and splits the
+group over a and b. But SPEC.md and rule 3 forbid that, since host c could hold it, and the ticket
+only says that it changes the rule about the snuggest branch. So rule 3 is kept, and the group gets
+r2/c. Wherever the ticket's search keeps rule 3, as in all its cases, its answer is the one given.
+If the group should get r1, then SPEC.md and rule 3 need an exception.
 
 ## Rules that must always hold
 1. My group gets a place for every member, or nothing changes.
 2. No place is given twice.
 3. My group is never spread wider than I allow, nor over a wider level when one narrower branch
    could hold it.
-4. Of the branches on that level that could hold my new group, it gets the snuggest.
+4. Of the branches on that level that could hold my new group, it gets the nearest to the location
+   that I name, and of equally near ones the snuggest. If I name none, all are equally near.
 5. My group is only named to leave for one of higher priority, and never if it could be spared.
 6. If the groups that a proposal names leave, mine fits. I'm told that there's no room only when
    displacing every lower priority wouldn't make any.
@@ -22,9 +28,21 @@ None.
 12. A move leaves my whole group on open places, or it changes nothing. It touches no other group.
     Rules 2 and 3 hold for it, with the group's own open places counted as room.
 13. Every rule about proposals holds with closed locations, and for moves.
+14. Naming a known location never changes whether my group is placed, or which groups a proposal
+    names.
+15. A request that names no location gets the snuggest branch in the whole tree, on rule 3's level.
+    Naming the empty path is the same as naming none.
 
 ## Other rules
-- Of two equally snug branches, the one that was added first is chosen.
+- The *nearest* branches are found by starting at the location that I name, and going out to the
+  first location that is, or has inside it, a branch on rule 3's level with room for all members.
+  All such branches there are equally near. The location that I name may be closed or full.
+- Nearness only chooses the branch. It has no say in how the group is divided there, and the tree
+  doesn't remember it for a move.
+- Naming an unknown location fails, even if the group wouldn't have fitted. A request's other faults
+  are reported first.
+- On 20,000 hosts, a request that names a location and fits takes about as long as one that doesn't.
+- Of two equally near and snug branches, the one that was added first is chosen.
 - Within its branch, a group takes the location's own places first, and then as few parts as
   possible: it fills the roomiest, and puts the rest in the snuggest part that holds them. Of
   two parts with equal room, the one that was added first is chosen. Its places are listed in the
