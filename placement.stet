@@ -8,7 +8,7 @@ must only panic explicitly
 
 import ./core/displace { lesser_tenants, tenants_inside, who_must_leave }
 import ./core/fit {
-  are_lowest_free, is_first_of_its_room, is_tightest, pick_spots, tightest_branch,
+  are_lowest_free, is_first_of_its_room, is_tightest, nearest_branch, pick_spots, tightest_branch,
 }
 import ./core/layout { Layout, closed_all_through, inside_by_path, outer_exists }
 import ./core/relocate { can_hold, find_refuge, gather_in, is_best_refuge }
@@ -238,9 +238,10 @@ pub fn Tree.closed_locations(self) -> List<List<Text>> {
   closed.map(location => location.path)
 }
 
-// Gives the group a place for each member, in the snuggest branch on the narrowest level that can
-// hold them all. Any other outcome changes nothing.
-pub fn Tree.place(edit self, request: Request) -> Outcome fails Problem {
+// Gives the group a place for each member, on the narrowest level that can hold them all. There it
+// takes the branch that's nearest to the location at `near`, and of equally near ones the snuggest.
+// Any other outcome changes nothing, and doesn't depend on `near`.
+pub fn Tree.place(edit self, request: Request, near: [Text] = []) -> Outcome fails Problem {
   spec was = old @roster
   spec widest = widest_depth(old @levels, request.spread)
 
@@ -325,14 +326,16 @@ pub fn Tree.place(edit self, request: Request) -> Outcome fails Problem {
   if request.size < 1 { fail :no_members(request.name) }
   if @roster.tenants.has(request.name) { fail :duplicate_group(request.name) }
   depth = @depth_of(request.spread)
+  wished = @roster.space.layout.find(near) else fail :unknown_location(near)
 
-  branch = tightest_branch(@roster.space, request.size, depth) else {
+  tightest = tightest_branch(@roster.space, request.size, depth) else {
     leaving = who_must_leave(@roster, request.priority, request.size, depth) else return :no_room
     names = leaving.map(tenant => tenant.name)
     prove tenants_named(was, names) == leaving
     return :would_displace(names)
   }
 
+  branch = nearest_branch(@roster.space, request.size, tightest, wished)
   spots = pick_spots(@roster.space, branch, request.size)
   placement = placement_at(@roster.space.layout, branch, spots)
   proof open_by_path(self, spots, placement.places)

@@ -50,6 +50,47 @@ pub fn tightest_branch(space: Space, size: Int, widest: Size) -> Size? {
   none
 }
 
+// Returns the branch that's nearest to `near`, of those on the tightest one's level that have room
+// for `size`. Of equally near ones, it's the first with the least room.
+pub fn nearest_branch(space: Space, size: Int, tightest: Size, near: Size) -> Size {
+  proved require tightest < space.room.size and near < space.room.size
+
+  around_tightest = space.layout.locations[tightest].lineage
+  depth = space.layout.locations[tightest].path.size
+  for at, outer in reverse space.layout.locations[near].lineage.first_items(depth + 1) {
+    // Nothing on its level is snugger, so there's no need to search a location that has it.
+    if outer == around_tightest[at] { break }
+    if snuggest_inside(space, outer, depth, size) is some(branch) { return branch }
+  }
+
+  tightest
+}
+
+// Of the branches at `depth` in `outer` that have room for `size`, returns the first with the least
+// room.
+fn snuggest_inside(space: Space, outer: Size, depth: Size, size: Int) -> Size? {
+  proved require outer < space.room.size and space.layout.depth(outer) <= depth
+  decreases depth - space.layout.depth(outer)
+
+  if space.room[outer] < size { return none }
+  location = space.layout.locations[outer]
+  if location.path.size == depth { return outer }
+  if location.path.size + 1 == depth { return snuggest(space.room, location.parts, size) }
+
+  var best: Size? = none
+  for part in location.parts {
+    // allow(deep-input): each call goes one level down the tree
+    branch = snuggest_inside(space, part, depth, size) else continue
+    if best is some(so_far) and (space.room[so_far], so_far) < (space.room[branch], branch) {
+      continue
+    }
+
+    best = branch
+  }
+
+  best
+}
+
 // Of the branches that have room for `size`, returns the first with the least room.
 fn snuggest(room: [Size], branches: [Size], size: Int) -> Size? {
   proved require every branch in branches { branch < room.size }
