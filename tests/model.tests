@@ -58,7 +58,7 @@ fn Model.names_below(self, priority: Int) -> List<Text> {
   @groups.filter(group => group.priority < priority).map(group => group.name)
 }
 
-fn Model.check_placement(self, request: Request, placement: Placement) {
+fn Model.check_placement(self, request: Request, near: [Text], placement: Placement) {
   free = @free()
   expect placement.places.size == request.size and Set.of(placement.places).size == request.size
   for place in placement.places {
@@ -78,16 +78,39 @@ fn Model.check_placement(self, request: Request, placement: Placement) {
     expect rooms(free, narrower).all((_, room) => room < request.size)
   }
 
-  level = rooms(free, depth)
+  // It's the snuggest in the first location that has both it and the one that was named.
+  var around = copy near
+  while not placement.branch.starts_with(around) { _ = around.pop() }
+  level = rooms(inside(free, around), depth)
   expect level.get(placement.branch) == level.values().filter(room => room >= request.size).min()
 }
 
 // The one placement that NOTES.md allows, for a request that fits.
-fn Model.placement(self, request: Request) -> Placement {
+fn Model.placement(self, request: Request, near: [Text]) -> Placement {
   free = @free()
-  roomy = @paths.filter(path => inside(free, path).size >= request.size)
-  branch = roomy.min_by(path => (-path.size, inside(free, path).size)) else never
+  roomy = @paths.filter(path => {
+    path.size >= depth_of(request.spread) and inside(free, path).size >= request.size
+  })
+
+  // The search's answer stands unless it breaks rule 3.
+  var branch = search_outward(free, roomy, near)
+  narrowest = roomy.map(path => path.size).max() else never
+  if branch.size < narrowest {
+    branch = search_outward(free, roomy.filter(path => path.size == narrowest), near)
+  }
+
   Placement { branch, places: @divide(free, branch, request.size) }
+}
+
+// Goes out from `near` to the first location that has any of the branches. Returns the narrowest
+// one there, and then the snuggest.
+fn search_outward(free: [Place], branches: [List<Text>], near: [Text]) -> List<Text> {
+  for names in reverse 0..=near.size {
+    there = branches.filter(path => path.starts_with(near[..names]))
+    if there.min_by(path => (-path.size, inside(free, path).size)) is some(best) { return best }
+  }
+
+  panic("no branch has room")
 }
 
 // The places that `count` members get in a branch.
@@ -203,6 +226,7 @@ type Both {
   model: Model = Model {},
   requests: Int = 0,
   proposals: Int = 0,
+  swayed: Int = 0,  // How many groups a wish has sent to another branch.
   moves: Int = 0,
   move_proposals: Int = 0,
 }
@@ -218,11 +242,18 @@ fn Both.add(edit self, path: [Text], places: Int) {
   for number in 0..places { @model.places.push(Place { location: path, number }) }
 }
 
-fn Both.place(edit self, size: Int, priority: Int, depth: Int, follows_proposal: Bool) {
+fn Both.place(
+  edit self,
+  size: Int,
+  priority: Int,
+  depth: Int,
+  follows_proposal: Bool,
+  near: [Text] = [],
+) {
   @requests += 1
   request = Request { name: "group {@requests}", size, priority, spread: spread_at(depth) }
 
-  var outcome = @tree.place(request)
+  var outcome = @tree.place(request, near)
   if outcome is :would_displace(names) {
     @proposals += 1
     @model.check_proposal(request, names)
@@ -230,13 +261,14 @@ fn Both.place(edit self, size: Int, priority: Int, depth: Int, follows_proposal:
     if not follows_proposal { return }
 
     for name in names { @release(name) }
-    outcome = @tree.place(request)
+    outcome = @tree.place(request, near)
     expect outcome is :placed(_)
   }
 
   if outcome is :placed(placement) {
-    @model.check_placement(request, placement)
-    expect placement == @model.placement(request)
+    @model.check_placement(request, near, placement)
+    expect placement == @model.placement(request, near)
+    if not near.is_empty() and placement != @model.placement(request, []) { @swayed += 1 }
     @model.groups.push(Group { name: request.name, priority, places: placement.places })
   } else {
     expect not @model.fits(request, @model.names_below(priority))
@@ -322,6 +354,7 @@ type Members = Int where 1 <= it <= 9
 type Step =
   | add([Name; 3], Depth, Capacity)
   | place(Members, Priority, Depth, Bool)
+  | place_near(u8, Members, Priority, Depth, Bool)
   | release(u8)
   | restore(List<u8>, Priority)
   | close(u8)
@@ -338,6 +371,10 @@ test "any steps keep the rules" (hosts: [Capacity; 8], steps: List<Step>) {
     match step {
       :add(names, depth, places) => both.add(names[..depth].map(name => copy name.name), places)
       :place(size, priority, depth, follows) => both.place(size, priority, depth, follows)
+      :place_near(pick, size, priority, depth, follows) => {
+        near = both.model.paths[pick % both.model.paths.size]
+        both.place(size, priority, depth, follows, near)
+      }
       :release(pick) => {
         groups = both.model.groups
         if not groups.is_empty() { both.release(groups[pick % groups.size].name) }
@@ -402,6 +439,35 @@ test "a crowded tree whose locations close and whose groups move keeps the rules
   }
 
   expect both.proposals >= 10 and both.moves >= 10 and both.move_proposals >= 3
+}
+
+test "a busy tree whose groups wish to be near its locations keeps the rules" {
+  var rng = random.new(each(0..10)), both = Both { tree: Tree.new(levels) }
+  for step in 0..400 {
+    if step < 20 or step % 50 == 0 {
+      depth = if rng.below(8) == 0 { rng.below(3) } else { 3 }
+      both.add(List.filled_by(depth, level => "{rng.below(2 + level)}"), 1 + rng.below(6))
+    }
+
+    model = both.model
+    path = rng.choice(model.paths) else never
+    match rng.below(18) {
+      0..=4 => if rng.choice(model.groups) is some(group) { both.release(group.name) }
+      5 => both.close(path)
+      6 | 7 => if rng.choice(model.closed) is some(closed) { both.reopen(closed) }
+      8 => if not model.groups.is_empty() {
+        both.move(rng.below(model.groups.size), rng.below(4), rng.below(2) == 0)
+      }
+      else => {
+        size = 1 + rng.below(1 + rng.below(16))
+        both.place(size, rng.below(6), rng.below(4), rng.below(2) == 0, near: path)
+      }
+    }
+
+    both.check_state()
+  }
+
+  expect both.swayed >= 20 and both.proposals >= 5
 }
 
 // Costs only tie, and sparing only reaches another branch, where many groups share a priority and
