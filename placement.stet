@@ -10,7 +10,7 @@ import ./core/displace { lesser_tenants, tenants_inside, who_must_leave }
 import ./core/fit {
   are_lowest_free, is_first_of_its_room, is_tightest, nearest_branch, pick_spots, tightest_branch,
 }
-import ./core/layout { Layout, closed_all_through, inside_by_path, outer_exists }
+import ./core/layout { Layout, closed_all_through, inside_by_path, outer_exists, root }
 import ./core/relocate { can_hold, find_refuge, gather_in, is_best_refuge }
 import ./core/roster { Roster, Tenant }
 import ./core/space { Space, Spot, room_is_free_inside, share_in }
@@ -326,7 +326,11 @@ pub fn Tree.place(edit self, request: Request, near: [Text] = []) -> Outcome fai
   if request.size < 1 { fail :no_members(request.name) }
   if @roster.tenants.has(request.name) { fail :duplicate_group(request.name) }
   depth = @depth_of(request.spread)
-  wished = @roster.space.layout.find(near) else fail :unknown_location(near)
+  wished = if near.is_empty() {
+    root  // Most requests name no location, and this saves them a lookup.
+  } else {
+    @roster.space.layout.find(near) else fail :unknown_location(near)
+  }
 
   tightest = tightest_branch(@roster.space, request.size, depth) else {
     leaving = who_must_leave(@roster, request.priority, request.size, depth) else return :no_room

@@ -50,9 +50,19 @@ fn evacuate(edit tree: Tree, path: [Text], name: Str) -> Int {
   1
 }
 
+// Places a group that has to fit near a location, expects it to be in `branch`, and releases it.
+fn visit(edit tree: Tree, size: Int, near: [Text], branch: [Text]) -> Int {
+  request = Request { name: "visitor", size, priority: 0, spread: :anywhere }
+  :placed(placement) = tree.place(request, near) else panic("the visitor had no room")
+  if placement.branch != branch { panic("the visitor went to {placement.branch}") }
+  tree.release("visitor")
+  1
+}
+
 fn time_cluster() {
   var tree = Tree.new(["zone", "rack", "host"])
   timed("add a host", () => add_hosts(edit tree))
+  timed("fill a named zone", () => visit(edit tree, 32_000, ["z24", "r2499"], ["z24"]))
   timed("place a group", () => fill(edit tree))
 
   cases: List<(Text, Int, Spread)> = [
@@ -107,6 +117,9 @@ fn main() {
   names = List.filled_by(1_000, depth => "level {depth}")
   var deep = Tree.new(names)
   for depth in 0..=names.size { deep.add(names[..depth], 1) }
+  deep.add(["side"] + names[1..], 1)
+  timed("search down a thousand levels", () => visit(edit deep, 1, ["side"], ["side"] + names[1..]))
+  deep.close(["side"])
   timed("a thousand levels", () => replace_singles(deep))
 
   _ = deep.place(Request { name: "deep", size: 400, priority: 0, spread: :anywhere })

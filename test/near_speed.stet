@@ -1,0 +1,62 @@
+// Times requests that fit on 20,000 hosts. One that names a location should take about as long as
+// one that doesn't.
+
+import placement { Request, Tree }
+
+const hosts = 20_000
+const batch = 100
+
+// This leaves time for a slow or busy machine. Each time is the best of several batches.
+const ratio_limit = 3
+
+fn path_of(host: Int) -> List<Text> { ["z{host / 4000}", "r{host / 40}", "h{host}"] }
+
+// Zone z0 has the snuggest hosts and racks, and z1 is closed. None is an exact fit for a request
+// here, so no search ends early.
+fn cluster() -> Tree {
+  var tree = Tree.new(["zone", "rack", "host"])
+  for host in 0..hosts {
+    tree.add(path_of(host), if host < 4000 { 7 } else { 8 })
+  }
+
+  tree.close(["z1"])
+  tree
+}
+
+// Returns how long it takes to place the group and release it. It has to go to `zone`.
+fn time_request(edit tree: Tree, size: Int, near: [Text], zone: Str) -> Duration {
+  request = Request { name: "job", size, priority: 0, spread: :anywhere }
+  var best = 1h
+  for _ in 0..20 {
+    start = Clock.monotonic()
+    for _ in 0..batch {
+      :placed(placement) = tree.place(request, near) else panic("the group had no room")
+      if placement.branch[0] != zone { panic("the group went to {placement.branch}") }
+      tree.release("job")
+    }
+
+    best = min(best, Clock.monotonic() - start)
+  }
+
+  best / batch
+}
+
+fn main() {
+  var tree = cluster()
+  cases: List<(List<Text>, Text)> = [
+    (path_of(hosts - 1), "z4"),
+    (["z4", "r499"], "z4"),
+    (["z4"], "z4"),
+    (path_of(4000), "z0"),
+  ]
+
+  for size in [4, 100] {
+    plain = time_request(edit tree, size, [], "z0")
+    Console.print("{size} members: {plain}")
+    for (near, zone) in cases {
+      elapsed = time_request(edit tree, size, near, zone)
+      Console.print("  near {near.join("/")}: {elapsed}")
+      if elapsed > plain * ratio_limit { panic("naming a location was slow") }
+    }
+  }
+}
