@@ -8,7 +8,8 @@ must only panic explicitly
 
 import ./core/displace { lesser_tenants, tenants_inside, who_must_leave }
 import ./core/fit {
-  are_lowest_free, is_first_of_its_room, is_tightest, nearest_branch, pick_spots, tightest_branch,
+  are_lowest_free, is_first_of_its_room, is_nearest, is_tightest, nearest_branch, pick_spots,
+  tightest_branch,
 }
 import ./core/layout { Layout, closed_all_through, inside_by_path, outer_exists, root }
 import ./core/relocate { can_hold, find_refuge, gather_in, is_best_refuge }
@@ -246,7 +247,11 @@ pub fn Tree.place(edit self, request: Request, near: [Text] = []) -> Outcome fai
   spec widest = widest_depth(old @levels, request.spread)
 
   claim terminates
-  claim fails == (request.size < 1 or was.tenants.has(request.name) or widest is none)
+  claim fails
+    == (request.size < 1
+      or was.tenants.has(request.name)
+      or widest is none
+      or was.space.layout.find(near) is none)
   claim @has_locations_of(old self)
 
   // A group is placed whole or nothing changes, and no other group is touched.
@@ -264,14 +269,18 @@ pub fn Tree.place(edit self, request: Request, near: [Text] = []) -> Outcome fai
     other == request.name or @roster.tenants.get(other) == was.tenants.get(other)
   }
 
-  // Its places are all in one branch, which is within its spread and is the tightest with room.
+  // Its places are all in one branch, which is within its spread and is the nearest with room on
+  // the narrowest level. If it names no location, that's the tightest of all.
   claim if succeeds and result is :placed(placement) {
     widest is some(depth)
       and placement.branch.size >= depth
       and (every place in placement.places { placement.branch.is_prefix_of(place.location) })
       and was.space.layout.find(placement.branch) is some(branch)
-      and is_tightest(was.space, branch, request.size)
-      and is_first_of_its_room(was.space, branch)
+      and was.space.layout.find(near) is some(wished)
+      and is_nearest(was.space, branch, request.size, wished)
+      and if near.is_empty() {
+        is_tightest(was.space, branch, request.size) and is_first_of_its_room(was.space, branch)
+      }
   }
 
   claim if succeeds and result is :placed(placement) { (old self).are_open(placement.places) }

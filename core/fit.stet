@@ -1,7 +1,7 @@
 // Chooses the branch for a group, and the places in that branch.
 
-import ./layout { inside_one_part }
-import ./space { Space, Spot, room_in }
+import ./layout { inside_one_part, root }
+import ./space { Space, Spot, outer_has_more_room, room_in }
 
 // No branch on a narrower level has room for `size`, and none on this one has it with less to
 // spare.
@@ -20,6 +20,35 @@ pub spec fn is_first_of_its_room(space: Space, branch: Size) -> Bool {
     space.layout.depth(other) != space.layout.depth(branch)
       or space.room[other] != space.room[branch]
   }
+}
+
+// No branch on a narrower level has room for `size`. Of those on this one that have, none is nearer
+// to `near`, and none that's as near is snugger.
+pub spec fn is_nearest(space: Space, branch: Size, size: Int, near: Size) -> Bool {
+  layout = space.layout
+  branch < space.room.size and space.room[branch] >= size and every other, room in space.room {
+    if room >= size {
+      layout.depth(other) < layout.depth(branch)
+        or (layout.depth(other) == layout.depth(branch)
+          and not layout.is_nearer(other, branch, near)
+          and (layout.is_nearer(branch, other, near) or not is_snugger(space, other, branch)))
+    }
+  }
+}
+
+// The branch has less room than the other, or as much and was added first.
+spec fn is_snugger(space: Space, branch: Size, other: Size) -> Bool {
+  require branch < space.room.size and other < space.room.size
+
+  space.room[branch] < space.room[other]
+    or (space.room[branch] == space.room[other] and branch < other)
+}
+
+// The branch is at `depth` in `outer`, and has room for `size`.
+spec fn fits_inside(space: Space, branch: Size, outer: Size, depth: Size, size: Int) -> Bool {
+  space.layout.is_inside(branch, outer)
+    and space.layout.depth(branch) == depth
+    and space.room[branch] >= size
 }
 
 // The spots pass over no free place that has a lower number in the same location.
@@ -53,11 +82,23 @@ pub fn tightest_branch(space: Space, size: Int, widest: Size) -> Size? {
 // Returns the branch that's nearest to `near`, of those on the tightest one's level that have room
 // for `size`. Of equally near ones, it's the first with the least room.
 pub fn nearest_branch(space: Space, size: Int, tightest: Size, near: Size) -> Size {
-  proved require tightest < space.room.size and near < space.room.size
+  proved require is_tightest(space, tightest, size) and is_first_of_its_room(space, tightest)
+  proved require near < space.room.size
+  claim is_nearest(space, result, size, near)
+  claim space.layout.depth(result) == space.layout.depth(tightest)
+  claim if near == root { result == tightest }
 
   around_tightest = space.layout.locations[tightest].lineage
   depth = space.layout.locations[tightest].path.size
-  for at, outer in reverse space.layout.locations[near].lineage.first_items(depth + 1) {
+  around_near = space.layout.locations[near].lineage.first_items(depth + 1)
+  for at, outer in reverse around_near {
+    // The locations that are done have no such branch.
+    invariant every done in at..around_near.size {
+      every other in 0..space.room.size {
+        not fits_inside(space, other, around_near[done], depth, size)
+      }
+    }
+
     // Nothing on its level is snugger, so there's no need to search a location that has it.
     if outer == around_tightest[at] { break }
     if snuggest_inside(space, outer, depth, size) is some(branch) { return branch }
@@ -71,6 +112,26 @@ pub fn nearest_branch(space: Space, size: Int, tightest: Size, near: Size) -> Si
 fn snuggest_inside(space: Space, outer: Size, depth: Size, size: Int) -> Size? {
   proved require outer < space.room.size and space.layout.depth(outer) <= depth
   decreases depth - space.layout.depth(outer)
+  claim terminates
+  claim if result is some(best) { fits_inside(space, best, outer, depth, size) }
+  claim every other in 0..space.room.size {
+    if fits_inside(space, other, outer, depth, size) {
+      result is some(best) and not is_snugger(space, other, best)
+    }
+  }
+
+  prove every other in 0..space.room.size {
+    if space.layout.is_inside(other, outer) { space.room[other] <= space.room[outer] }
+  } by {
+    outer_has_more_room(space, other, outer)
+  }
+
+  prove every other in 0..space.room.size {
+    (space.layout.is_inside(other, outer) and other != outer)
+      == any part in space.layout.locations[outer].parts { space.layout.is_inside(other, part) }
+  } by {
+    inside_one_part(space.layout, other, outer)
+  }
 
   if space.room[outer] < size { return none }
   location = space.layout.locations[outer]
@@ -78,7 +139,16 @@ fn snuggest_inside(space: Space, outer: Size, depth: Size, size: Int) -> Size? {
   if location.path.size + 1 == depth { return snuggest(space.room, location.parts, size) }
 
   var best: Size? = none
-  for part in location.parts {
+  for at, part in location.parts {
+    invariant if best is some(so_far) { fits_inside(space, so_far, outer, depth, size) }
+    invariant every done in location.parts[..at] {
+      every other in 0..space.room.size {
+        if fits_inside(space, other, done, depth, size) {
+          best is some(so_far) and not is_snugger(space, other, so_far)
+        }
+      }
+    }
+
     // allow(deep-input): each call goes one level down the tree
     branch = snuggest_inside(space, part, depth, size) else continue
     if best is some(so_far) and (space.room[so_far], so_far) < (space.room[branch], branch) {

@@ -39,6 +39,7 @@ pub type Layout {
   claim every id, location in @locations {
     if parent_of(location) is some(parent) { @locations[parent].parts.has(id) }
   }
+  claim every location in @locations { location.parts.is_sorted() }
   // The levels and the ids are indexes of the locations.
   claim every id, location in @locations { @levels[location.path.size].has(id) }
   claim every depth, level in @levels {
@@ -59,6 +60,13 @@ pub spec fn Layout.depth(self, id: Int) -> Int { @locations.get(id)?.path.size e
 
 pub spec fn Layout.is_inside(self, id: Size, branch: Size) -> Bool {
   @locations.get(id) is some(location) and location.lineage.has(branch)
+}
+
+// Going out from `near`, we come to a location that has `branch` before one that has `other`.
+pub spec fn Layout.is_nearer(self, branch: Size, other: Size, near: Size) -> Bool {
+  any outer in 0..@locations.size {
+    @is_inside(near, outer) and @is_inside(branch, outer) and not @is_inside(other, outer)
+  }
 }
 
 pub spec fn Layout.is_open(self, id: Size) -> Bool {
