@@ -295,6 +295,12 @@ pub fn Tree.place(edit self, request: Request, near: [Text] = []) -> Outcome fai
     }
   }
 
+  // The location that it names has no part in a proposal.
+  claim if succeeds and result is :would_displace(names) and widest is some(depth) {
+    who_must_leave(was, request.priority, request.size, depth) is some(leaving)
+      and names == leaving.map(tenant => tenant.name)
+  }
+
   // A proposal names only lower priorities, each once. It makes room, and none could be spared.
   claim if succeeds and result is :would_displace(names) and widest is some(depth) {
     names.all_distinct(name => name)
@@ -669,6 +675,35 @@ internal proof fn one_is_not_enough(earlier: Tree, tree: Tree, request: Request,
     if tree.roster.space.layout.depth(branch) >= depth { room < request.size }
   } by {
     narrower_is_no_help(was.space, [was.tenants[name]], request.size, depth, branch)
+  }
+}
+
+internal proof fn nearest_by_path(
+  tree: Tree,
+  size: Int,
+  near: List<Text>,
+  around: List<Text>,
+  rival: List<Text>,
+  chosen: List<Text>,
+) {
+  spec space = tree.roster.space
+  spec layout = space.layout
+
+  require around.is_prefix_of(near), around.is_prefix_of(rival), rival.size == chosen.size
+  require layout.find(rival) is some(other) and space.room[other] >= size
+  require layout.find(chosen) is some(branch)
+    and layout.find(near) is some(wished)
+    and is_nearest(space, branch, size, wished)
+
+  claim around.is_prefix_of(chosen)
+
+  outer_exists(layout, near, around)
+  if layout.find(around) is some(outer) {
+    prove every id, location in layout.locations {
+      layout.is_inside(id, outer) == around.is_prefix_of(location.path)
+    } by {
+      inside_by_path(layout, id, outer)
+    }
   }
 }
 

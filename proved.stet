@@ -1,6 +1,6 @@
 // Rules that span several calls. This file is only here for its proofs, and users can't import it.
 
-import ./placement { Request, Spread, Tree, one_is_not_enough, still_no_room }
+import ./placement { Request, Spread, Tree, nearest_by_path, one_is_not_enough, still_no_room }
 
 // No place is given twice, either to two groups or to two members of one.
 pub proof fn no_place_is_given_twice(tree: Tree, name: Text, other_name: Text) {
@@ -122,11 +122,16 @@ pub fn follow_move_proposal(edit tree: Tree, name: Text, spread: Spread) -> Bool
 }
 
 // Nobody is given a place in a location that's listed as closed, or anywhere inside it.
-pub fn place_while_closed(edit tree: Tree, request: Request, path: List<Text>) -> Bool {
+pub fn place_while_closed(
+  edit tree: Tree,
+  request: Request,
+  near: [Text],
+  path: List<Text>,
+) -> Bool {
   claim succeeds and result
 
   if not tree.closed_locations().has(path) { return true }
-  outcome = tree.place(request) catch _ { return true }
+  outcome = tree.place(request, near) catch _ { return true }
   :placed(placement) = outcome else return true
   placement.places.all(place => not place.location.starts_with(path))
 }
@@ -138,4 +143,41 @@ pub fn close_and_move(edit tree: Tree, path: List<Text>, name: Text, spread: Spr
   _ = tree.close(path) catch _ { return true }
   outcome = tree.move(name, spread) catch _ { return true }
   outcome is not :placed(_) or not tree.close(path).has(name)
+}
+
+// Naming a known location never changes whether a group is placed, how wide a level it's spread
+// over, or which groups a proposal names.
+pub fn place_without_wish_instead(edit tree: Tree, request: Request, near: [Text]) -> Bool {
+  claim succeeds and result
+
+  _ = tree.room(near) catch _ { return true }
+  var other = copy tree
+  plain = other.place(request) catch _ { return true }
+  outcome = tree.place(request, near)
+  if plain is :placed(far) {
+    outcome is :placed(placement) and placement.branch.size == far.branch.size
+  } else {
+    outcome == plain
+  }
+}
+
+// A group never leaves a location around the one that I name, if a branch there could hold it on
+// the level that it gets.
+pub fn place_near(
+  edit tree: Tree,
+  request: Request,
+  near: [Text],
+  around: [Text],
+  rival: [Text],
+) -> Bool {
+  claim succeeds and result
+
+  if not (near.starts_with(around) and rival.starts_with(around)) { return true }
+  room = tree.room(rival) catch _ { return true }
+  outcome = tree.place(request, near) catch _ { return true }
+  :placed(placement) = outcome else return true
+  if room < request.size or rival.size != placement.branch.size { return true }
+
+  proof nearest_by_path(old tree, request.size, near, around, rival, placement.branch)
+  placement.branch.starts_with(around)
 }
