@@ -42,6 +42,7 @@ the request again. demo/main.stet does that: run it with `stet run demo/main.ste
 | `Tree.new(levels)` | Makes a tree with no places. |
 | `add(path, places)` | Gives a location its places, numbered from 0. You can add locations at any time. A shorter path is for places that are in no narrower location, such as desks that are on a floor but in no room. |
 | `place(request)` | Takes a place for each member, in the branch with the least room that holds them all, on the narrowest level that has one. Otherwise it returns a proposal, or `:no_room`. A higher priority is more important. |
+| `place(request, near: path)` | The same, but on that level it takes the branch that's nearest to the location at `path`, and only then the one with the least room. |
 | `release(name)` | Frees a group's places. |
 | `room(path)` | Counts the free places in a branch that aren't closed. `[]` is the whole tree. |
 | `group(name)`, `groups()` | Return groups with their priorities and places. |
@@ -70,6 +71,44 @@ about 0.15 ms, and clearing a rack among 120,000 groups about 50 ms. On 20,000 f
 40,000 groups, a proposal took 10 to 50 ms. Places that have never been taken use no memory. But
 each member does, about 75 bytes and a copy of its path, so limit a size that comes from outside if
 your locations are huge.
+
+## Near a location
+Name a location, on any level, that the group would like to be near.
+
+```stet
+import local/placement { Request, Tree }
+
+fn main() {
+  var tree = Tree.new(["rack", "host"])
+  tree.add(["r1", "a"], 3)  // The data is here.
+  tree.add(["r1", "b"], 3)
+  tree.add(["r2", "c"], 2)  // With no wish, the first job would get this exact fit.
+
+  for name in ["first", "second", "third"] {
+    request = Request { name, size: 2, priority: 1, spread: :within("host") }
+    if tree.place(request, near: ["r1", "a"]) is :placed(placement) {
+      Console.print("{name} is in {placement.branch.join("/")}")
+    }
+  }
+}
+```
+```text
+first is in r1/a
+second is in r1/b
+third is in r2/c
+```
+
+`place` goes out from that location until it finds room, and takes the snuggest branch there. It's
+only a wish, so read `placement.branch` to see where the group went. You may name a closed or a full
+location, but an unknown one fails. The empty path is the same as naming none.
+
+A wish never displaces anyone, and never spreads a group over a wider level: if one far host could
+hold the group, it goes there and isn't split over a near rack. A request that doesn't fit gets the
+same answer as without the wish, so name the location again when you act on a proposal. A tree
+doesn't remember the wish, and `move` takes none.
+
+A wish adds a search of the locations around the one that you name. On 20,000 hosts in five zones, a
+request took 25 to 45 µs, and at most 8 µs more with a wish.
 
 ## When a host fails
 Close the host, move the groups that were on it, and reopen it when it's back.
@@ -143,9 +182,12 @@ memory, and take it that Stet's own libraries do what they claim. Only open plac
 **Groups**
 - A group gets a place for each member, or nothing changes. No other group is touched.
 - `place` puts a group in one branch within its spread. No branch on a narrower level had room for
-  it, and none on that level had room with less to spare. Of equally snug ones, it's the one that
-  was added first. In each location, the group gets the lowest free numbers.
+  it. Of those on that level that had room, it's the nearest to any location that you name, then the
+  one with the least to spare, then the one that was added first. In each location, the group gets
+  the lowest free numbers.
 - A valid request that fits in the free, open places within its spread is always placed.
+- Naming a known location never changes whether a group is placed, the level of its branch, or which
+  groups a proposal names. Naming an unknown one fails, and changes nothing.
 - `restore` accepts a group exactly when its name is unused and it lists one or more places, all
   free and all different. The group gets just those.
 - `groups()` lists every group once, oldest first, with its priority and places.
@@ -177,7 +219,7 @@ The claims are on the calls in placement.stet, and those that span several calls
 - Which proposal is chosen among those with the lowest highest priority: the branch that it starts
   from, including that a narrower one wins a tie, and the groups that it spares.
 - That proposals, closing and moving are quick on a large tree, which test/proposal_speed.stet and
-  test/closing_speed.stet time.
+  test/closing_speed.stet time, and that a wish adds little, which test/near_speed.stet times.
 - How a group is divided among the parts of its branch, and the order of its places. For a move,
   that's which free places in the branch the members that move get.
 - Which `Problem` a bad call fails with, and its wording.
