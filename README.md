@@ -156,10 +156,12 @@ move that fits took under 1 ms. A move that doesn't fit works out its answer on 
 which took 6 to 25 ms, and needs as much memory again while it runs.
 
 ## What's proved
-These hold for every tree and request, whatever is closed. Every call ends, and `Tree.new`, `room`,
-`group`, `groups` and `closed_locations` never panic. In the other calls, every index is in range,
-and a branch's room can't overflow. The rules below cover each call that doesn't panic or run out of
-memory, and take it that Stet's own libraries do what they claim. Only open places are room.
+Every call ends, and `Tree.new`, `room`, `group`, `groups` and `closed_locations` never panic. In
+the other calls, every index is in range, and a branch's room can't overflow.
+
+The rules below hold for every tree and request, as long as the call doesn't panic or run out of
+memory, and Stet's own libraries do what they claim. A *branch* is a location and all that's inside
+it, and its *room* is its free places that aren't closed.
 
 **Locations**
 - A new tree has no places, no groups and nothing closed.
@@ -167,11 +169,11 @@ memory, and take it that Stet's own libraries do what they claim. Only open plac
   own. It's refused only for a path that's too long, a negative count, a location that already has
   places, or a total above 2^56.
 - No other call changes the locations or their numbers of places.
-- No place is given twice, and a place is free exactly when no group has it. `room` counts the free
-  places in a branch that aren't closed.
+- No place is given twice, and a place is free exactly when no group has it. `room` returns a
+  branch's room.
 
 **Closing**
-- `place` and `move` never give a place in a closed location, or anywhere inside one.
+- `place` and `move` never give a place in a closed location, or anywhere inside one. `restore` may.
 - `close` and `reopen` change whether that one path is itself closed, and no other call closes or
   reopens anything. Every group keeps its places. They're refused only for an unknown location.
 - `close` names exactly the groups that have a place in the branch, each once, by higher priority,
@@ -181,10 +183,12 @@ memory, and take it that Stet's own libraries do what they claim. Only open plac
 
 **Groups**
 - A group gets a place for each member, or nothing changes. No other group is touched.
-- `place` puts a group in one branch within its spread. No branch on a narrower level had room for
-  it. Of those on that level that had room, it's the nearest to any location that you name, then the
-  one with the least to spare, then the one that was added first. In each location, the group gets
-  the lowest free numbers.
+- `place` puts a group in one branch within its spread, on the narrowest level that has room for it
+  anywhere in the tree, even if you name a location.
+- Of that level's branches with enough room, it takes the nearest to `near`, then the one with the
+  least room, then the one that was added first. A branch is nearer if its path starts with more of
+  `near`, so with no `near` they're all equally near.
+- In each location, `place` gives the lowest free numbers.
 - A valid request that fits in the free, open places within its spread is always placed.
 - Naming a known location never changes whether a group is placed, the level of its branch, or which
   groups a proposal names. Naming an unknown one fails, and changes nothing.
@@ -199,17 +203,18 @@ memory, and take it that Stet's own libraries do what they claim. Only open plac
   counting its own open places. Of those on that level that could, it's the one where it had the
   most open places, then the one with the least room, then the one that was added first.
 - Members on open places in that branch keep those places, and their positions in the list.
-- A group that some branch within the spread can hold is always placed. Otherwise the answer is the
-  very one that releasing it and requesting it again would get, so the rules below hold for it. If
-  you release the groups that it names and move again, it's placed.
+- If any branch within the spread can hold the group, it's placed. Otherwise you get the same answer
+  as if you had released it and requested it again, so the rules for proposals hold here too.
+- If you release the groups that a move's proposal names, and move again, the group is placed.
 
 **Proposals**
 - A proposal names only lower priorities. If any one of them stayed, the group would fit nowhere
   within its spread. If you release them all and ask again, it's placed.
 - Its highest priority is as low as it can be. Whichever groups you release from below that
   priority, the request still isn't placed.
-- It never loses more members than one group has, if releasing just that group would make the room
-  and its priority is no higher than the proposal's highest.
+- If releasing a single group would make the room, at no higher a priority than the proposal's
+  highest, then the proposal displaces no more members than that group has. Beyond that, it needn't
+  displace the fewest members.
 - It lists its groups by higher priority, then larger, then older.
 - `:no_room` means that displacing every lower priority wouldn't make room.
 
