@@ -43,3 +43,51 @@ README.md or NOTES.md allows or mentions each of these, but a user could be hurt
    close locations before restoring groups, since `close` reads every group.
 6. **Nothing limits a request's size but the room.** Each member takes memory, as README.md says, so
    a huge size in a huge location would use it all. I didn't run that one.
+
+## 2027-01-07, a second look, at ad43d86
+**No bug found.** The code is the same as above, so I looked where that review didn't.
+
+### What I tried
+- 1,000 random histories (300,000 calls) in a program that adds the package, built as native code,
+  JavaScript and WebAssembly. All three gave the same answers, with priorities and rooms past 2^53,
+  and names that differ only in their Unicode form.
+- Saving `groups()` as JSON and restoring it, restoring onto a host that has shrunk, and changing a
+  copy of a tree. All were right.
+- The package from before `near`, against today's, on 20,000 hosts. Requests that name no location,
+  proposals, closing and moving are no slower, within the noise.
+- 300,000 restored places whose numbers are up to 2^37 apart, 200,000 groups in a location that
+  2 million members had just left, and 50,000 names of 4 KB. Each took about half a second in all.
+- Following proposals through an outage, hosts with many places, and trees with no racks. See below.
+
+### For the owner to decide
+These go on from the six above. Every answer here follows the rules in NOTES.md.
+
+7. **Acting on proposals in README.md's loop for a failed host can end it halfway.** r1/a has 3
+   places and r1/b has 2. `high`, at 9, has a#0. `mid`, at 5, has a#1, b#0 and b#1. `low`, at 1, has
+   a#2. Closing r1/a returns all three, and moving `high` names `mid`. Release it and move again, as
+   README.md says, and the loop's next `move` fails with "no group called mid is placed". `low` is
+   left on the failed host, though b#1 is free. The caller has to skip the groups that it has
+   released, and README.md doesn't say so.
+8. **A proposal can stop a healthy group to spare one that's already broken.** r1/a has 4 places and
+   r1/b has 2. `high`, at 9, has a#0. At 1, `broken` has a#1, a#2 and b#0, and `healthy` has b#1.
+   Close r1/a. Moving `high` names `healthy`, since members on closed places count as lost too. Then
+   `broken` has no room to move, so both are down, where releasing `broken` alone would have done.
+9. **"Tens of milliseconds" holds only for small hosts.** NOTES.md promises it for 20,000 hosts with
+   40,000 groups, but the time grows with the members. These are for a full tree of zones, racks and
+   hosts, and a spread of `:anywhere`.
+
+   | Places on a host | Members of a group | A proposal | A move that doesn't fit |
+   |-|-|-|-|
+   | 8 | 4 | 25 ms | 30 ms |
+   | 128 | 64 | 110 to 150 ms | 210 to 260 ms |
+   | 256 | 128 | 200 ms | 410 ms |
+10. **With no racks, groups that need several hosts are placed about 11 times slower.** Filling
+    100,000 hosts of 8 places with groups of 16 took 84 s with "host" as the only level, and 7.5 s
+    with zones and racks. That's 1.7 ms a request, where README.md gives 0.15 ms for that many
+    hosts. On 20,000 hosts with no racks, it's 0.2 to 0.5 ms.
+11. **The snuggest branch can be the most scattered.** r1 has 16 hosts with 1 place each, and r2 has
+    one of 8 and one of 9. A request for 16 gets r1's 16 hosts, and not r2's two. SPEC.md asks for
+    that.
+
+On 6 above: one request for 5 million members, three levels down, took 1 GB and 1.1 s. That's about
+200 bytes a member, with its path.
