@@ -1,6 +1,7 @@
 // Follows README.md's example for a dead host, which is in demo/failed_host.stet.
 
-import placement { Tree }
+import placement { Group, Request, Spread, Tree }
+import random
 import /demo/failed_host { Losses, recover }
 import ./helpers { group, path_of, places_of, put, racks }
 
@@ -39,4 +40,75 @@ test "a healthy group isn't stopped to spare one that's down" {
 
   expect lose(edit tree, ["r1/a"]) == Losses { no_room: ["broken"] }
   expect listed(tree) == ["healthy: r1/b#1", "high: r1/b#0"]
+}
+
+const readme: Str = embed "../README.md"
+const demo: Str = embed "../demo/failed_host.stet"
+
+test "README.md shows the very code that's tested here" {
+  code = demo.cut_text("import placement").1 else panic("the demo has no import")
+  expect readme.contains("```stet\nimport local/placement{code}```")
+}
+
+fn is_down(held: Group, dead: [List<Text>]) -> Bool {
+  held.places.any(place => dead.has(place.location))
+}
+
+fn is_within(held: Group, spread: Spread) -> Bool {
+  :within(level) = spread else return true
+  branch = held.places[0].location[..if level == "rack" { 1 } else { 2 }]
+  held.places.all(place => place.location.starts_with(branch))
+}
+
+// Recovers, and checks what has to hold however it's done.
+fn check_recovery(edit tree: Tree, dead: [List<Text>], requests: Map<Text, Request>) -> Losses {
+  before = tree.groups()
+  var told_to_stop = Set<Text>()
+  losses = recover(edit tree, dead, requests, (now, name) => {
+    told_to_stop.add(name)
+    if not is_down(now.group(name) else panic("{name} isn't placed"), dead) {
+      expect not now.groups().any(held => is_down(held, dead))
+    }
+  })
+
+  // Each group either runs whole or is reported once, and none is lost without being stopped.
+  for was in before {
+    reports = (losses.stopped + losses.no_room).count(name => name == was.name)
+    if tree.group(was.name) is some(held) {
+      expect reports == 0 and not is_down(held, dead)
+      expect held.priority == was.priority and held.places.size == was.places.size
+      expect is_within(held, requests[was.name].spread)
+      if not is_down(was, dead) { expect held == was and not told_to_stop.has(was.name) }
+    } else {
+      expect reports == 1 and told_to_stop.has(was.name)
+    }
+
+    if losses.no_room.has(was.name) {
+      expect is_down(was, dead) and tree.place(requests[was.name]) == :no_room
+    }
+  }
+
+  losses
+}
+
+// Two racks of three hosts are crowded with groups, and then up to three of the hosts die.
+test "any outage is seen through, and no running group stops while a down one holds places" {
+  var rng = random.new(each(0..4)), stopped = 0, no_room = 0
+  spreads: List<Spread> = [:within("host"), :within("rack"), :anywhere]
+  hosts = List.filled_by(6, host => path_of("r{host / 3}/h{host}"))
+  for _ in 0..250 {
+    var tree = Tree.new(["rack", "host"]), requests = Map<Text, Request>()
+    for host in hosts { tree.add(host, 1 + rng.below(5)) }
+    for count in 0..4 + rng.below(12) {
+      request = group("job {count}", 1 + rng.below(6), rng.below(4), rng.choice(spreads) else never)
+      if tree.place(request) is :placed(_) { requests[request.name] = request }
+    }
+
+    dead = List.filled_by(1 + rng.below(3), _ => copy hosts[rng.below(hosts.size)])
+    losses = check_recovery(edit tree, dead, requests)
+    stopped += losses.stopped.size
+    no_room += losses.no_room.size
+  }
+
+  expect stopped >= 20 and no_room >= 20
 }
