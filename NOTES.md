@@ -32,6 +32,8 @@ If the group should get r1, then SPEC.md and rule 3 need an exception.
     names.
 15. A request that names no location gets the snuggest branch in the whole tree, on rule 3's level.
     Naming the empty path is the same as naming none.
+16. Following README.md for a dead host runs to the end, and never stops a running group while one
+    that's down still holds places. A group is *down* if it has a place on a dead host.
 
 ## Other rules
 - The *nearest* branches are found by starting at the location that I name, and going out to the

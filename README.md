@@ -111,45 +111,118 @@ A wish adds a search of the locations around the one that you name. On 20,000 ho
 request took 25 to 45 µs, and at most 8 µs more with a wish.
 
 ## When a host fails
-Close the host, move the groups that were on it, and reopen it when it's back.
+A tree can't tell a dead host from one that's only being drained, so a proposal counts a group on
+closed places as still running. It may name a healthy group to spare one that's already down. So
+when a host dies, close it and follow this rule:
+
+1. Try to move each group that `close` returns, in that order, and act on no proposal yet.
+2. Release all that couldn't move, since they're down anyway.
+3. Request each of those again, in the same order, with its size, priority and spread. Now act on
+   any proposal. Report the groups that were stopped, and those that found no room.
+
+If several hosts are dead, close them all first, and take each step for all of their groups before
+the next. This example is demo/failed_host.stet.
 
 ```stet
 import local/placement { Request, Tree }
 
-fn main() {
-  var tree = Tree.new(["rack", "host"])
-  tree.add(["r1", "a"], 2)
-  tree.add(["r1", "b"], 2)
-  tree.add(["r1", "c"], 2)
-  _ = tree.place(Request { name: "train", size: 4, priority: 7, spread: :within("rack") })
+pub data Losses { stopped: List<Text> = [], no_room: List<Text> = [] }
 
-  for name in tree.close(["r1", "a"]) {
-    match tree.move(name, :within("rack")) {
-      :placed(placement) => {
-        hosts = placement.places.map(place => place.location.join("/"))
-        Console.print("{name} is now on {hosts.join(", ")}")
-      }
-      :would_displace(names) => Console.print("{name} can move if {names.join(", ")} leaves")
-      :no_room => Console.print("{name} has nowhere to go")
-    }
+// `requests` has every group's request, and `stop` ends whichever of a group's members still run.
+pub fn recover(
+  edit tree: Tree,
+  dead_hosts: [List<Text>],
+  requests: Map<Text, Request>,
+  stop: fn(Tree, Str),
+) -> Losses {
+  var names = Set<Text>()
+  for host in dead_hosts { names.extend(tree.close(host)) }
+
+  // This merges the lists of several hosts. It leaves one host's list in its order.
+  var down = names.map(name => requests[name])
+  down.sort_with((a, b) => a.priority > b.priority)
+
+  // 1. Move the groups that can move, and act on no proposal.
+  var stuck = List<Request>()
+  for request in down {
+    if tree.move(request.name, request.spread) is not :placed(_) { stuck.push(request) }
   }
 
-  Console.print("{tree.room([])} places are free while r1/a is down")
+  // 2. Release all the others.
+  for request in stuck {
+    stop(tree, request.name)
+    tree.release(request.name)
+  }
+
+  // 3. Request each of them again. Only running groups hold places now.
+  var losses = Losses {}
+  for request in stuck {
+    var outcome = tree.place(request)
+    if outcome is :would_displace(lesser) {
+      for name in lesser {
+        stop(tree, name)
+        tree.release(name)
+        losses.stopped.push(name)
+      }
+
+      outcome = tree.place(request)
+    }
+
+    if outcome is :no_room { losses.no_room.push(request.name) }
+  }
+
+  losses
+}
+
+fn main() {
+  var tree = Tree.new(["rack", "host"]), requests = Map<Text, Request>()
+  tree.add(["r1", "a"], 3)
+  tree.add(["r1", "b"], 1)
+  tree.add(["r1", "c"], 2)
+
+  // The first of these gets r1/c, and the others get r1/a.
+  for request in [
+    Request { name: "filler", size: 2, priority: 1, spread: :within("rack") },
+    Request { name: "big", size: 2, priority: 5, spread: :within("rack") },
+    Request { name: "small", size: 1, priority: 3, spread: :within("rack") },
+  ] {
+    if tree.place(request) is :placed(_) { requests[request.name] = request }
+  }
+
+  losses = recover(edit tree, [["r1", "a"]], requests, (_, name) => Console.print("stop {name}"))
+  Console.print("stopped to make room: {losses.stopped}, found no room: {losses.no_room}")
+  for group in tree.groups() {
+    hosts = group.places.map(place => place.location.join("/"))
+    Console.print("{group.name} is now on {hosts.join(", ")}")
+  }
+
   tree.reopen(["r1", "a"])
-  Console.print("{tree.room([])} places are free once it's back")
+  Console.print("{tree.room([])} places are free once r1/a is back")
 }
 ```
 ```text
-train is now on r1/c, r1/c, r1/b, r1/b
-0 places are free while r1/a is down
-2 places are free once it's back
+stop big
+stop filler
+stopped to make room: ["filler"], found no room: []
+small is now on r1/b
+big is now on r1/c, r1/c
+3 places are free once r1/a is back
 ```
 
-The two members on r1/b stayed where they were. Each member keeps its position in the group's list,
-so compare the list with the old one to see which to restart. A narrower level comes before staying
-put: if one host could hold all four, they'd all go there, even with nothing closed. A tree doesn't
-remember a group's spread, so you give it again. To act on a move's proposal, release the groups
-that it names, and `move` again.
+The rule has a cost. A group that's requested again may restart all its members, even those on
+healthy hosts, and it counts as new. Groups that were stopped, or found no room, are no longer in
+the tree, so request them again once there's room.
+
+A move leaves members where they are if they're on open places in the branch that it chooses. Each
+member keeps its position in the group's list, so compare the list with the old one to see which to
+restart. A narrower level comes before staying put: if one host could hold a group that's spread
+over a rack, it all goes there, even with nothing closed. A tree doesn't remember a group's spread,
+so you give it again.
+
+**If a host is only being drained,** its groups are still running, so close it and `move` each one.
+To act on a move's proposal, stop and release the groups that it names, and `move` again. That can
+release a group that's later in `close`'s list, which you must then skip, since moving it would
+fail: `if tree.group(name) is none { continue }`.
 
 On 20,000 hosts with 40,000 groups, `close` took 2 to 8 ms, and `reopen`, `closed_locations` and a
 move that fits took under 1 ms. A move that doesn't fit works out its answer on a copy of the tree,
@@ -227,6 +300,8 @@ The claims are on the calls in placement.stet, and those that span several calls
   test/closing_speed.stet time, and that a wish adds little, which test/near_speed.stet times.
 - How a group is divided among the parts of its branch, and the order of its places. For a move,
   that's which free places in the branch the members that move get.
+- That the example for a dead host runs to the end, and never stops a running group while one that's
+  down still holds places. tests/failed_host.tests runs it on random outages.
 - Which `Problem` a bad call fails with, and its wording.
 - That giving out a released place is quick, however many places its location has taken.
 - That `add`, `place`, `release`, `restore`, `close`, `reopen` and `move` don't panic. A few

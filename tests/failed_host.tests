@@ -42,6 +42,50 @@ test "a healthy group isn't stopped to spare one that's down" {
   expect listed(tree) == ["healthy: r1/b#1", "high: r1/b#0"]
 }
 
+test "a running group is stopped for a down one that has no other room" {
+  var tree = racks([("r1/a", 3), ("r1/b", 1), ("r1/c", 2)])
+  put(edit tree, "big", "r1/a#0 r1/a#1", priority: 5)
+  put(edit tree, "small", "r1/a#2", priority: 3)
+  put(edit tree, "filler", "r1/c#0 r1/c#1", priority: 1)
+
+  expect lose(edit tree, ["r1/a"]) == Losses { stopped: ["filler"] }
+  expect listed(tree) == ["small: r1/b#0", "big: r1/c#0 r1/c#1"]
+}
+
+test "a group that can move keeps its members on healthy hosts, and its age" {
+  var tree = racks([("r1/a", 1), ("r1/b", 2), ("r1/c", 1), ("r2/d", 1)])
+  put(edit tree, "job", "r1/a#0 r1/b#1 r1/b#0")
+  put(edit tree, "late", "r2/d#0")
+
+  expect lose(edit tree, ["r1/a"]) == Losses {}
+  expect listed(tree) == ["job: r1/c#0 r1/b#1 r1/b#0", "late: r2/d#0"]
+}
+
+test "the groups of several dead hosts are recovered together, the most important first" {
+  var tree = racks([("r1/a", 1), ("r1/b", 1), ("r1/c", 1)])
+  put(edit tree, "low", "r1/a#0", priority: 1)
+  put(edit tree, "high", "r1/b#0", priority: 9)
+
+  expect lose(edit tree, ["r1/a", "r1/b"]) == Losses { no_room: ["low"] }
+  expect listed(tree) == ["high: r1/c#0"]
+}
+
+test "draining runs to the end if it skips the groups that it has released" {
+  var tree = racks([("r1/a", 3), ("r1/b", 2)])
+  put(edit tree, "high", "r1/a#0", priority: 9)
+  put(edit tree, "mid", "r1/a#1 r1/b#0 r1/b#1", priority: 5)
+  put(edit tree, "low", "r1/a#2", priority: 1)
+
+  for name in tree.close(["r1", "a"]) {
+    if tree.group(name) is none { continue }
+    :would_displace(names) = tree.move(name, :within("rack")) else continue
+    for other in names { tree.release(other) }
+    expect tree.move(name, :within("rack")) is :placed(_)
+  }
+
+  expect listed(tree) == ["high: r1/b#0", "low: r1/b#1"]
+}
+
 const readme: Str = embed "../README.md"
 const demo: Str = embed "../demo/failed_host.stet"
 
