@@ -20,6 +20,20 @@ test "a group only spreads as far as it has to" {
   expect seat(edit tree, group("two racks", 5)) == "r2/a#0 r2/a#1 r2/b#0 r2/b#1 r3/a#0"
 }
 
+test "with no racks, a group fills the roomiest hosts, and the rest go in the snuggest" {
+  var tree = Tree.new(["host"])
+  for (host, places) in [("a", 3), ("b", 8), ("c", 8), ("d", 5), ("e", 4)] {
+    tree.add([host], places)
+  }
+
+  all_of_b = "b#0 b#1 b#2 b#3 b#4 b#5 b#6 b#7"
+  all_of_c = "c#0 c#1 c#2 c#3 c#4 c#5 c#6 c#7"
+  expect seat(edit tree, group("job", 20)) == "{all_of_b} {all_of_c} e#0 e#1 e#2 e#3"
+
+  tree.release("job")
+  expect seat(edit tree, group("job", 9)) == "{all_of_b} a#0"
+}
+
 test "a group that doesn't fit within its spread gets nothing" {
   var tree = racks([("r1/a", 2), ("r1/b", 2), ("r2/a", 2)])
   expect tree.place(group("job", 3, spread: :within("host"))) == :no_room
