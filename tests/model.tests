@@ -514,3 +514,28 @@ test "a branch with many parts is divided as the model divides it" {
 
   both.check_state()
 }
+
+// Here many parts have equal room, and there are more parts than members, or fewer.
+test "a tree with one level is divided as the model divides it" {
+  var rng = random.new(each(0..10)), both = Both { tree: Tree.new(levels) }
+  largest = 2 + rng.below(7)
+  for host in 0..30 { both.add(["{host}"], rng.below(largest + 1)) }
+
+  // The tree's own places go first, so what's left of a group may fit in one part.
+  both.add([], rng.below(4))
+  for _ in 0..25 {
+    both.place(1 + rng.below(1 + rng.below(50)), 0, 0, follows_proposal: false)
+    groups = both.model.groups
+    if groups.is_empty() { continue }
+
+    at = rng.below(groups.size)
+    host = groups[at].places[0].location
+    both.close(host)
+    both.move(at, 0, follows_proposal: false)
+    both.reopen(host)
+    if rng.below(3) > 0 { both.release(groups[at].name) }
+  }
+
+  both.check_state()
+  expect both.moves >= 5
+}
