@@ -49,6 +49,8 @@ If the group should get r1, then SPEC.md and rule 3 need an exception.
   possible: it fills the roomiest, and puts the rest in the snuggest part that holds them. Of
   two parts with equal room, the one that was added first is chosen. Its places are listed in the
   order that they were taken.
+- Filling hosts that are in no racks takes at most about four times as long as with zones and racks.
+  A group that needs tens of thousands of hosts doesn't search them all again for each.
 - In a location, the lowest free numbers are given first.
 - A proposal is chosen in five steps. *Sparing order* is higher priority, then larger, then older.
   1. Consider every branch on the spread's level, or on a narrower one, that would hold the request

@@ -67,10 +67,12 @@ member of each of 101 groups of 99, a request for 101 there loses 9,999 members 
 
 `place` scans the levels that it tries, and reads every group if the request doesn't fit. A proposal
 reads them again for each level within its spread. On 100,000 hosts of 8 places, a placement took
-about 0.15 ms, and clearing a rack among 120,000 groups about 50 ms. On 20,000 full hosts with
-40,000 groups, a proposal took 10 to 50 ms. Places that have never been taken use no memory. But
-each member does, about 75 bytes and a copy of its path, so limit a size that comes from outside if
-your locations are huge.
+0.15 to 0.2 ms. With no racks, one that needs several hosts took about twice that. Clearing a rack
+among 120,000 groups took about 50 ms. On 20,000 full hosts with 40,000 groups, a proposal took 10
+to 50 ms.
+
+Places that have never been taken use no memory. But each member does, about 75 bytes and a copy of
+its path, so limit a size that comes from outside if your locations are huge.
 
 ## Near a location
 Name a location, on any level, that the group would like to be near.
@@ -298,6 +300,8 @@ The claims are on the calls in placement.stet, and those that span several calls
   from, including that a narrower one wins a tie, and the groups that it spares.
 - That proposals, closing and moving are quick on a large tree, which test/proposal_speed.stet and
   test/closing_speed.stet time, and that a wish adds little, which test/near_speed.stet times.
+- That a tree with no racks takes at most four times as long to place or move a group as one with
+  them, which test/flat_speed.stet times.
 - How a group is divided among the parts of its branch, and the order of its places. For a move,
   that's which free places in the branch the members that move get.
 - That the example for a dead host runs to the end, and never stops a running group while one that's

@@ -240,7 +240,11 @@ fn share_out(room: [Size], parts: [Size], count: Size) -> List<Share> {
   var shares = List<Share>(), left = count
   if left == 0 { return shares }
 
-  roomiest_first = parts.sorted_by(part => -room[part])
+  // Sorting a great many parts would be most of a small group's time. With fewer parts, or a larger
+  // group, a shortlist costs more than it saves.
+  is_worth_a_shortlist = parts.size > max(64, 4 * count)
+  candidates = if is_worth_a_shortlist { shortlist(room, parts, count) } else { copy parts }
+  roomiest_first = candidates.sorted_by(part => -room[part])
   for at, part in roomiest_first {
     invariant 0 < left <= room_in(room, roomiest_first[at..])
     invariant shares.sum(share => share.count) + left == count and shares.size == at
@@ -259,4 +263,32 @@ fn share_out(room: [Size], parts: [Size], count: Size) -> List<Share> {
   }
 
   shares
+}
+
+// Returns the parts that `share_out` might give some of `count` members to, in their order.
+fn shortlist(room: [Size], parts: [Size], count: Size) -> List<Size> {
+  proved require parts.all_distinct(part => part) and every part in parts { part < room.size }
+  proved require 0 < count <= room_in(room, parts)
+  claim result.all_distinct(part => part) and every part in result { parts.has(part) }
+  claim count <= room_in(room, result)
+
+  // Parts with equal room are used in their order, so once some could hold everyone, the later ones
+  // aren't needed. For each amount of room, this is how many members those so far couldn't hold.
+  var wanted = List.filled(count, Int(count)), kept = List<Size>()
+  wanted[0] = 0
+  for at, part in parts {
+    invariant kept.all_distinct(each => each) and every each in kept { parts[..at].has(each) }
+    invariant wanted.size == count
+      and every free in 1..count { count - wanted[free] <= room_in(room, kept) }
+    invariant min(count, room_in(room, parts[..at])) <= room_in(room, kept)
+
+    free = room[part]
+    if free >= count { return [snuggest(room, parts[at..], count) else never] }
+    if wanted[free] <= 0 { continue }
+
+    wanted[free] -= free
+    kept.push(part)
+  }
+
+  kept
 }

@@ -519,7 +519,7 @@ test "a branch with many parts is divided as the model divides it" {
 test "a tree with one level is divided as the model divides it" {
   var rng = random.new(each(0..10)), both = Both { tree: Tree.new(levels) }
   largest = 2 + rng.below(7)
-  for host in 0..30 { both.add(["{host}"], rng.below(largest + 1)) }
+  for host in 0..each(30, 70) { both.add(["{host}"], rng.below(largest + 1)) }
 
   // The tree's own places go first, so what's left of a group may fit in one part.
   both.add([], rng.below(4))
