@@ -23,6 +23,18 @@ fn cluster() -> Tree {
   tree
 }
 
+// Zone z0 is one rack, whose hosts are an exact fit for 4. A request with no wish stops at the
+// first of them, and one that names z1 searches nearly every host.
+fn lopsided_cluster() -> Tree {
+  var tree = Tree.new(["zone", "rack", "host"])
+  for host in 0..hosts {
+    (zone, places) = if host < 40 { ("z0", 4) } else { ("z1", 8) }
+    tree.add([zone, "r{host / 40}", "h{host}"], places)
+  }
+
+  tree
+}
+
 // Returns how long it takes to place the group and release it. It has to go to `zone`.
 fn time_request(edit tree: Tree, size: Int, near: [Text], zone: Str) -> Duration {
   request = Request { name: "job", size, priority: 0, spread: :anywhere }
@@ -41,7 +53,7 @@ fn time_request(edit tree: Tree, size: Int, near: [Text], zone: Str) -> Duration
   best / batch
 }
 
-fn main() {
+fn time_even_zones() {
   var tree = cluster()
   cases: List<(List<Text>, Text)> = [
     (path_of(hosts - 1), "z4"),
@@ -59,4 +71,17 @@ fn main() {
       if elapsed > plain * ratio_limit { panic("naming a location was slow") }
     }
   }
+}
+
+fn time_lopsided_zones() {
+  var tree = lopsided_cluster()
+  plain = time_request(edit tree, 4, [], "z0")
+  elapsed = time_request(edit tree, 4, ["z1"], "z1")
+  Console.print("Lopsided zones: {plain}, and {elapsed} near the large one")
+  if elapsed > plain * ratio_limit { panic("naming the large zone was slow") }
+}
+
+fn main() {
+  time_even_zones()
+  time_lopsided_zones()
 }
