@@ -43,7 +43,8 @@ If the group should get r1, then SPEC.md and rule 3 need an exception.
   doesn't remember it for a move.
 - Naming an unknown location fails, even if the group wouldn't have fitted. A request's other faults
   are reported first.
-- On 20,000 hosts, a request that names a location and fits takes about as long as one that doesn't.
+- On 20,000 hosts in zones and racks, naming a location adds less than a millisecond to a request.
+  That may be many times what the request takes without it, and it grows with the number of levels.
 - Of two equally near and snug branches, the one that was added first is chosen.
 - Within its branch, a group takes the location's own places first, and then as few parts as
   possible: it fills the roomiest, and puts the rest in the snuggest part that holds them. Of
@@ -72,8 +73,9 @@ If the group should get r1, then SPEC.md and rule 3 need an exception.
   nobody, and a narrower branch is never worth one more member or a higher priority. That's judged
   in step 4, so a narrower list wins a tie even if step 5 would have shortened the wider one.
 - A proposal changes and reserves nothing.
-- A proposal may take longer in step with the number of levels within its spread, but not with
-  branches times groups. On 20,000 full hosts with 40,000 groups, it takes tens of milliseconds.
+- A proposal may take longer in step with the number of members in the tree, and of levels within
+  its spread, but not with branches times groups. On 20,000 full hosts of 8 places, with 40,000
+  groups, it takes tens of milliseconds. On hosts of 128 places, it can take hundreds.
 - A displaced group leaves whole, with its members in other branches, and isn't placed elsewhere.
 - Closed places aren't room. They count in no branch's room, fit or snugness, even once released.
   So a leaving group makes room only by its open places, though all its members count as lost.
@@ -93,8 +95,11 @@ If the group should get r1, then SPEC.md and rule 3 need an exception.
      list order. The group keeps its priority and its age.
   5. If no branch can hold it, the answer is the one that I'd get by releasing the group and
      requesting it again, with its size and priority and this spread. But nothing changes.
-- On 20,000 hosts with 40,000 groups, closing, reopening, listing the closed locations and moving
-  each take tens of milliseconds at most.
+- On 20,000 hosts of 8 places, with 40,000 groups, closing, reopening, listing the closed locations
+  and moving each take tens of milliseconds at most. Closing, and a move that doesn't fit, grow with
+  the number of members in the tree. On hosts of 128 places, such a move can take hundreds.
+- After a restart, close locations before restoring groups. Either order gives the same tree, but
+  each `close` reads every group that's there.
 - Restoring may use closed places that no group has, since that group is already running there.
 - A restored group counts as new, so restore groups in the order that `groups()` gave them.
 - A location gets its places once. Adding it again fails, unless it had none.

@@ -46,7 +46,7 @@ the request again. demo/main.stet does that: run it with `stet run demo/main.ste
 | `release(name)` | Frees a group's places. |
 | `room(path)` | Counts the free places in a branch that aren't closed. `[]` is the whole tree. |
 | `group(name)`, `groups()` | Return groups with their priorities and places. |
-| `restore(group)` | Gives a group exactly the places that it lists, even closed ones. Use it after a restart, or to fill a new tree. |
+| `restore(group)` | Gives a group exactly the places that it lists, even closed ones. Use it to fill a new tree, or after a restart, once you've closed what was closed. |
 | `close(path)` | Takes a branch out of use, with any places that you add to it later. Groups keep the places that they have. Returns the names of those with a place there, by higher priority, then larger, then older. |
 | `reopen(path)` | Undoes the closing of just that path. A host that you closed stays closed when its rack reopens. |
 | `closed_locations()` | Returns the paths that are themselves closed, so that you can close them again after a restart. |
@@ -68,8 +68,11 @@ member of each of 101 groups of 99, a request for 101 there loses 9,999 members 
 `place` scans the levels that it tries, and reads every group if the request doesn't fit. A proposal
 reads them again for each level within its spread. On 100,000 hosts of 8 places, a placement took
 0.15 to 0.2 ms. With no racks, one that needs several hosts took about twice that. Clearing a rack
-among 120,000 groups took about 50 ms. On 20,000 full hosts with 40,000 groups, a proposal took 10
-to 50 ms.
+among 120,000 groups took about 50 ms.
+
+A proposal's time grows with the number of members in the tree. On 20,000 full hosts with 40,000
+groups, it took 10 to 55 ms where each host has 8 places. Where each has 128, it took about 135 ms,
+and up to 430 ms if each group was scattered over many hosts.
 
 Places that have never been taken use no memory. But each member does, about 75 bytes and a copy of
 its path, so limit a size that comes from outside if your locations are huge.
@@ -109,8 +112,10 @@ hold the group, it goes there and isn't split over a near rack. A request that d
 same answer as without the wish, so name the location again when you act on a proposal. A tree
 doesn't remember the wish, and `move` takes none.
 
-A wish adds a search of the locations around the one that you name. On 20,000 hosts in five zones, a
-request took 25 to 45 µs, and at most 8 µs more with a wish.
+A wish adds a search of the locations around the one that you name. On 20,000 hosts in zones and
+racks, that adds less than a millisecond, though it can be most of a request's time. With 40 hosts
+of 4 places in one zone, and the rest, of 8, in another, naming the large zone turned 2 µs into
+66 µs. The search grows with the number of levels: with ten, the worst that we found was about 2 ms.
 
 ## When a host fails
 A tree can't tell a dead host from one that's only being drained, so a proposal counts a group on
@@ -226,9 +231,19 @@ To act on a move's proposal, stop and release the groups that it names, and `mov
 release a group that's later in `close`'s list, which you must then skip, since moving it would
 fail: `if tree.group(name) is none { continue }`.
 
-On 20,000 hosts with 40,000 groups, `close` took 2 to 8 ms, and `reopen`, `closed_locations` and a
-move that fits took under 1 ms. A move that doesn't fit works out its answer on a copy of the tree,
-which took 6 to 25 ms, and needs as much memory again while it runs.
+`close` reads every group. A move that doesn't fit works out its answer on a copy of the tree, and
+needs as much memory again while it runs. So both grow with the number of members in the tree. These
+times are for 20,000 full hosts with 40,000 groups:
+
+| Call | Hosts of 8 places | Hosts of 128 places |
+|-|-|-|
+| `close` | 2 to 10 ms | 30 to 40 ms |
+| A move that doesn't fit | 6 to 50 ms | About 280 ms, and up to 450 ms with scattered groups |
+| A move that fits, `reopen` or `closed_locations` | Under 1 ms | Under 1 ms |
+
+**After a restart, close first.** Add the locations, close those that `closed_locations()` listed,
+and only then restore the groups. With 40,000 groups and 4,000 closed hosts, of 20,000 with 8 places
+each, that took 2 s. Restoring first took 21 s.
 
 ## What's proved
 Every call ends, and `Tree.new`, `room`, `group`, `groups` and `closed_locations` never panic. In
@@ -298,8 +313,9 @@ The claims are on the calls in placement.stet, and those that span several calls
 ## What's only tested
 - Which proposal is chosen among those with the lowest highest priority: the branch that it starts
   from, including that a narrower one wins a tie, and the groups that it spares.
-- That proposals, closing and moving are quick on a large tree, which test/proposal_speed.stet and
-  test/closing_speed.stet time, and that a wish adds little, which test/near_speed.stet times.
+- That proposals, closing and moving are quick on 20,000 hosts of 8 places, which
+  test/proposal_speed.stet and test/closing_speed.stet time, and that a wish adds less than a
+  millisecond, which test/near_speed.stet times. The other times above were only measured by hand.
 - That a tree with no racks takes at most four times as long to place or move a group as one with
   them, which test/flat_speed.stet times.
 - How a group is divided among the parts of its branch, and the order of its places. For a move,

@@ -1,5 +1,5 @@
-// Times closing, reopening and moving on 20,000 hosts with 40,000 groups. Each call should take
-// tens of milliseconds at most.
+// Times closing, reopening and moving on 20,000 hosts of 8 places, with 40,000 groups. Each call
+// should take tens of milliseconds at most.
 
 import placement { Group, Place, Spread, Tree }
 

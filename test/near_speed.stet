@@ -1,12 +1,14 @@
-// Times requests that fit on 20,000 hosts. One that names a location should take about as long as
-// one that doesn't.
+// Times requests that fit on 20,000 hosts. Naming a location should add less than a millisecond.
 
 import placement { Request, Tree }
 
 const hosts = 20_000
 const batch = 100
 
-// This leaves time for a slow or busy machine. Each time is the best of several batches.
+// Each time is the best of several batches, since the machine may be busy.
+const added_limit = 1ms
+
+// Where a request with no wish scans every host too, a wish shouldn't cost much more than it does.
 const ratio_limit = 3
 
 fn path_of(host: Int) -> List<Text> { ["z{host / 4000}", "r{host / 40}", "h{host}"] }
@@ -68,7 +70,9 @@ fn time_even_zones() {
     for (near, zone) in cases {
       elapsed = time_request(edit tree, size, near, zone)
       Console.print("  near {near.join("/")}: {elapsed}")
-      if elapsed > plain * ratio_limit { panic("naming a location was slow") }
+      if elapsed > plain * ratio_limit or elapsed - plain >= added_limit {
+        panic("naming a location was slow")
+      }
     }
   }
 }
@@ -78,7 +82,7 @@ fn time_lopsided_zones() {
   plain = time_request(edit tree, 4, [], "z0")
   elapsed = time_request(edit tree, 4, ["z1"], "z1")
   Console.print("Lopsided zones: {plain}, and {elapsed} near the large one")
-  if elapsed > plain * ratio_limit { panic("naming the large zone was slow") }
+  if elapsed - plain >= added_limit { panic("naming the large zone was slow") }
 }
 
 fn main() {

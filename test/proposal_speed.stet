@@ -1,4 +1,5 @@
-// Times proposals on 20,000 full hosts with 40,000 groups. Each should take tens of milliseconds.
+// Times proposals on 20,000 full hosts of 8 places, with 40,000 groups. Each should take tens of
+// milliseconds.
 
 import placement { Group, Place, Request, Spread, Tree }
 

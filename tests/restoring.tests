@@ -1,5 +1,5 @@
 import placement { Group }
-import ./helpers { at, group, racks, seat }
+import ./helpers { at, group, put, racks, seat }
 
 test "groups can be looked up, and are listed oldest first" {
   var tree = racks([("r1/a", 4)])
@@ -19,6 +19,23 @@ test "a restored group holds its places until it's displaced" {
   expect tree.group("running") == running
   expect tree.place(group("large", 3, priority: 2)) == :would_displace(["running"])
   expect seat(edit tree, group("small", 2)) == "r1/a#0 r1/a#2"
+}
+
+test "a restart can close its locations before it restores the groups that are on them" {
+  hosts: List<(Text, Int)> = [("r1/a", 3), ("r1/b", 2), ("r2/c", 2)]
+  var tree = racks(hosts), restarted = racks(hosts)
+  put(edit tree, "split", "r1/a#1 r1/b#0")
+  put(edit tree, "far", "r2/c#1")
+  tree.close(["r1", "a"])
+  tree.close(["r2"])
+
+  for path in tree.closed_locations() { restarted.close(path) }
+  for held in tree.groups() { restarted.restore(held) }
+  expect restarted.groups() == tree.groups()
+  expect restarted.closed_locations() == tree.closed_locations() and restarted.room([]) == 1
+
+  restarted.reopen(["r1", "a"])
+  expect seat(edit restarted, group("new", 2)) == "r1/a#0 r1/a#2"
 }
 
 test "a group with one bad place gets none of them" {
