@@ -1,18 +1,13 @@
 # Notes
 
 ## Open questions about the spec
-**Should being near ever spread a group over a wider level?** Say r1/a and r1/b have 2 places each,
-r2/c has 4, and I ask for 4 anywhere, near r1/a. The ticket's search stops at r1, and splits the
-group over a and b. But SPEC.md and rule 3 forbid that, since host c could hold it, and the ticket
-only says that it changes the rule about the snuggest branch. So rule 3 is kept, and the group gets
-r2/c. Wherever the ticket's search keeps rule 3, as in all its cases, its answer is the one given.
-If the group should get r1, then SPEC.md and rule 3 need an exception.
+None.
 
 ## Rules that must always hold
 1. My group gets a place for every member, or nothing changes.
 2. No place is given twice.
 3. My group is never spread wider than I allow, nor over a wider level when one narrower branch
-   could hold it.
+   could hold it, even to be near a location that I name.
 4. Of the branches on that level that could hold my new group, it gets the nearest to the location
    that I name, and of equally near ones the snuggest. If I name none, all are equally near.
 5. My group is only named to leave for one of higher priority, and never if it could be spared.

@@ -112,6 +112,12 @@ hold the group, it goes there and isn't split over a near rack. A request that d
 same answer as without the wish, so name the location again when you act on a proposal. A tree
 doesn't remember the wish, and `move` takes none.
 
+That limit holds even if the location that you name has free places of its own, since those count as
+being on its level. Say the levels are building, floor and room, hq/f1 has 50 desks that are in no
+room, and annex/f9/store has 1. One person who asks to be near hq/f1 gets the store, in the other
+building, because a room is narrower than a floor. To avoid that, give loose places a room of their
+own: add the 50 desks as hq/f1/open, and that person gets one of them.
+
 A wish adds a search of the locations around the one that you name. On 20,000 hosts in zones and
 racks, that adds less than a millisecond, though it can be most of a request's time. With 40 hosts
 of 4 places in one zone, and the rest, of 8, in another, naming the large zone turned 2 µs into

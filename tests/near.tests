@@ -90,7 +90,6 @@ test "a move doesn't remember the wish" {
   expect places_of(tree, "job") == "r2/c#0 r2/c#1"
 }
 
-// NOTES.md has an open question about this.
 test "a group isn't spread over a near rack when one host could hold it" {
   var tree = zones([("z1/r1/a", 2), ("z1/r1/b", 2), ("z2/r3/d", 4)])
   request = group("job", 4, spread: each(:anywhere, :within("rack")))
@@ -99,6 +98,16 @@ test "a group isn't spread over a near rack when one host could hold it" {
   // The wish still chooses among the hosts.
   tree.add(["z1", "r2", "c"], 5)
   expect tried(tree, request, ["z1", "r1", "a"]).starts_with("z1/r2/c: ")
+}
+
+test "a floor's loose desks lose to a far room, unless they have a room of their own" {
+  (desks, expected) =
+    each(("hq/f1", "annex/f9/store: annex/f9/store#0"), ("hq/f1/open", "hq/f1/open: hq/f1/open#0"))
+
+  var tree = Tree.new(["building", "floor", "room"])
+  tree.add(path_of(desks), 50)
+  tree.add(["annex", "f9", "store"], 1)
+  expect tried(tree, group("person", 1), ["hq", "f1"]) == expected
 }
 
 test "of equally near and snug hosts, the one added first is chosen, whatever its rack" {
