@@ -34,7 +34,9 @@ fn Twins.compare<E>(
   }
 
   Console.print("  {label}: {with_racks} with racks, and {without} without")
-  without <= with_racks * ratio_limit
+
+  // Times are in whole microseconds, and a request that finds an exact fit can read as 0.
+  without <= (with_racks + 1us) * ratio_limit
 }
 
 fn seat(edit tree: Tree, name: Str, size: Int) {
