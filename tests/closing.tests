@@ -36,6 +36,20 @@ test "a rack and its host are closed and reopened separately" {
   expect tree.reopen(["r9"]) fails :unknown_location(["r9"])
 }
 
+test "closing the empty path closes what's added later, until that very path is reopened" {
+  var tree = racks([("r1/a", 1)])
+  tree.close([])
+  tree.add(["r2", "b"], 3)
+  expect tree.closed_locations() == [[]]
+  expect tree.place(group("job", 2)) == :no_room
+
+  tree.reopen(["r2"])
+  expect tree.room([]) == 0
+
+  tree.reopen([])
+  expect seat(edit tree, group("job", 2)) == "r2/b#0 r2/b#1"
+}
+
 test "closing names the groups there by higher priority, then larger, then older" {
   var tree = racks([("r1", 1), ("r1/a", 5), ("r2/a", 2)])
   put(edit tree, "gone", "r1/a#4")

@@ -31,6 +31,22 @@ test "every member moves if that gets the group into one rack" {
   expect tree.room(["r1"]) == 2
 }
 
+test "the members that move take the branch's own places first, in their order" {
+  var tree = racks([("r1", 1), ("r1/a", 2), ("r1/b", 2)])
+  put(edit tree, "job", "r1/a#0 r1/a#1 r1/b#0")
+  tree.close(["r1", "a"])
+  expect moved(edit tree, "job", :within("rack")) == "r1: r1#0 r1/b#1 r1/b#0"
+}
+
+test "a move spreads a group over several racks only if it may go anywhere" {
+  var tree = racks([("r1/a", 3), ("r2/b", 1), ("r3/c", 2)])
+  put(edit tree, "job", "r1/a#0 r1/a#1 r1/a#2")
+  tree.close(["r1", "a"])
+
+  expect tree.move("job", :within("rack")) == :no_room
+  expect moved(edit tree, "job") == ": r3/c#0 r3/c#1 r2/b#0"
+}
+
 test "a group that can't move keeps its places, and is told who would have to leave" {
   var tree = racks([("r1/a", 2), ("r1/b", 2), ("r1/c", 2)])
   put(edit tree, "job", "r1/a#0 r1/a#1 r1/b#0 r1/b#1", priority: 5)

@@ -39,6 +39,11 @@ test "a near rack beats an exact fit, and is divided as usual" {
   expect tree.place(group("job", 4, spread: :within("host")), near: ["r1", "a"]) == :no_room
 }
 
+test "a wish has no say in how a group is divided" {
+  tree = racks([("r1/a", 2), ("r2/b", 3), ("r3/c", 2)])
+  expect tried(tree, group("job", 5), ["r3", "c"]) == ": r2/b#0 r2/b#1 r2/b#2 r1/a#0 r1/a#1"
+}
+
 test "I may name a closed location, but its places aren't room" {
   var tree = zones([("z1/r1/a", 2), ("z1/r2/b", 4), ("z2/r3/c", 2)])
   tree.close(["z1", "r1"])

@@ -20,6 +20,11 @@ test "a group only spreads as far as it has to" {
   expect seat(edit tree, group("two racks", 5)) == "r2/a#0 r2/a#1 r2/b#0 r2/b#1 r3/a#0"
 }
 
+test "the snuggest rack is chosen, even if its free places are the most scattered" {
+  var tree = racks([("r1/a", 1), ("r1/b", 1), ("r1/c", 1), ("r1/d", 1), ("r2/e", 2), ("r2/f", 3)])
+  expect seat(edit tree, group("job", 4, spread: :within("rack"))) == "r1/a#0 r1/b#0 r1/c#0 r1/d#0"
+}
+
 test "with no racks, a group fills the roomiest hosts, and the rest go in the snuggest" {
   var tree = Tree.new(["host"])
   for (host, places) in [("a", 3), ("b", 8), ("c", 8), ("d", 5), ("e", 4)] {
@@ -32,6 +37,18 @@ test "with no racks, a group fills the roomiest hosts, and the rest go in the sn
 
   tree.release("job")
   expect seat(edit tree, group("job", 9)) == "{all_of_b} a#0"
+}
+
+test "among many hosts, a group takes the tree's own places, and then as few hosts as it can" {
+  var tree = Tree.new(["host"])
+  tree.add([], 2)
+  for host in 0..70 {
+    tree.add(["h{host}"], if host == 40 { 3 } else if host == 69 { 1 } else { 2 })
+  }
+
+  var other = copy tree
+  expect seat(edit tree, group("job", 8)) == "#0 #1 h40#0 h40#1 h40#2 h0#0 h0#1 h69#0"
+  expect seat(edit other, group("job", 4)) == "#0 #1 h0#0 h0#1"
 }
 
 test "a group that doesn't fit within its spread gets nothing" {
@@ -66,6 +83,16 @@ test "a bad request is refused" {
   expect tree.place(group("empty", each(0, -1, Int.min_value()))) fails :no_members("empty")
   expect tree.place(group("lost", 1, spread: :within("row"))) fails :unknown_level("row")
   expect tree.room([]) == 3
+}
+
+test "the names of groups, locations and levels are compared exactly" {
+  var tree = racks([("r1/a", 2)])
+  expect seat(edit tree, group("job", 1)) == "r1/a#0"
+  expect seat(edit tree, group("Job", 1)) == "r1/a#1"
+
+  expect tree.release("JOB") fails :unknown_group("JOB")
+  expect tree.room(["R1"]) fails :unknown_location(["R1"])
+  expect tree.place(group("new", 1, spread: :within("Host"))) fails :unknown_level("Host")
 }
 
 test "a tree needs neither places nor levels" {

@@ -21,6 +21,18 @@ test "a restored group holds its places until it's displaced" {
   expect seat(edit tree, group("small", 2)) == "r1/a#0 r1/a#2"
 }
 
+test "a restored group counts as new" {
+  var tree = racks([("r1/a", 2)])
+  for name in ["x", "y"] { seat(edit tree, group(name, 1, priority: 1)) }
+  request = group("new", 1, priority: 5)
+  expect tree.place(request) == :would_displace(["y"])
+
+  tree.release("x")
+  put(edit tree, "x", "r1/a#0", priority: 1)
+  expect tree.place(request) == :would_displace(["x"])
+  expect tree.groups().map(held => held.name) == ["y", "x"]
+}
+
 test "a restart can close its locations before it restores the groups that are on them" {
   hosts: List<(Text, Int)> = [("r1/a", 3), ("r1/b", 2), ("r2/c", 2)]
   var tree = racks(hosts), restarted = racks(hosts)
