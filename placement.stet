@@ -7,10 +7,7 @@ pub module
 must only panic explicitly
 
 import ./core/displace { lesser_tenants, tenants_inside, who_must_leave }
-import ./core/fit {
-  are_lowest_free, is_first_of_its_room, is_nearest, is_tightest, nearest_branch, pick_spots,
-  tightest_branch,
-}
+import ./core/fit { are_lowest_free, is_nearest, nearest_branch, pick_spots, tightest_branch }
 import ./core/layout { Layout, closed_all_through, inside_by_path, outer_exists, root }
 import ./core/relocate { can_hold, find_refuge, gather_in, is_best_refuge }
 import ./core/roster { Roster, Tenant }
@@ -278,9 +275,6 @@ pub fn Tree.place(edit self, request: Request, near: [Text] = []) -> Outcome fai
       and was.space.layout.find(placement.branch) is some(branch)
       and was.space.layout.find(near) is some(wished)
       and is_nearest(was.space, branch, request.size, wished)
-      and if near.is_empty() {
-        is_tightest(was.space, branch, request.size) and is_first_of_its_room(was.space, branch)
-      }
   }
 
   claim if succeeds and result is :placed(placement) { (old self).are_open(placement.places) }

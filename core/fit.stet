@@ -3,27 +3,9 @@
 import ./layout { inside_one_part, root }
 import ./space { Space, Spot, outer_has_more_room, room_in }
 
-// No branch on a narrower level has room for `size`, and none on this one has it with less to
-// spare.
-pub spec fn is_tightest(space: Space, branch: Size, size: Int) -> Bool {
-  branch < space.room.size and space.room[branch] >= size and every other, room in space.room {
-    if room >= size {
-      space.layout.depth(other) < space.layout.depth(branch)
-        or (space.layout.depth(other) == space.layout.depth(branch) and room >= space.room[branch])
-    }
-  }
-}
-
-// No branch on its level that was added earlier has the same room.
-pub spec fn is_first_of_its_room(space: Space, branch: Size) -> Bool {
-  branch < space.room.size and every other in 0..branch {
-    space.layout.depth(other) != space.layout.depth(branch)
-      or space.room[other] != space.room[branch]
-  }
-}
-
 // No branch on a narrower level has room for `size`. Of those on this one that have, none is nearer
-// to `near`, and none that's as near is snugger.
+// to `near`, and none that's as near is snugger. All are equally near to the root, so the nearest
+// to that is the *tightest* branch.
 pub spec fn is_nearest(space: Space, branch: Size, size: Int, near: Size) -> Bool {
   layout = space.layout
   branch < space.room.size and space.room[branch] >= size and every other, room in space.room {
@@ -37,7 +19,7 @@ pub spec fn is_nearest(space: Space, branch: Size, size: Int, near: Size) -> Boo
 }
 
 // The branch has less room than the other, or as much and was added first.
-spec fn is_snugger(space: Space, branch: Size, other: Size) -> Bool {
+pub spec fn is_snugger(space: Space, branch: Size, other: Size) -> Bool {
   require branch < space.room.size and other < space.room.size
 
   space.room[branch] < space.room[other]
@@ -65,12 +47,10 @@ pub spec fn are_lowest_free(space: Space, spots: [Spot]) -> Bool {
 // Returns the tightest branch that has room for `size`, at depth `widest` or deeper.
 pub fn tightest_branch(space: Space, size: Int, widest: Size) -> Size? {
   claim if result is some(branch) {
-    is_tightest(space, branch, size) and space.layout.depth(branch) >= widest
+    is_nearest(space, branch, size, root) and space.layout.depth(branch) >= widest
   } else {
     every branch, room in space.room { space.layout.depth(branch) < widest or room < size }
   }
-
-  claim if result is some(branch) { is_first_of_its_room(space, branch) }
 
   for depth in reverse widest..space.layout.levels.size {
     if snuggest(space.room, space.layout.levels[depth], size) is some(branch) { return branch }
@@ -82,8 +62,7 @@ pub fn tightest_branch(space: Space, size: Int, widest: Size) -> Size? {
 // Returns the branch that's nearest to `near`, of those on the tightest one's level that have room
 // for `size`. Of equally near ones, it's the first with the least room.
 pub fn nearest_branch(space: Space, size: Int, tightest: Size, near: Size) -> Size {
-  proved require is_tightest(space, tightest, size) and is_first_of_its_room(space, tightest)
-  proved require near < space.room.size
+  proved require is_nearest(space, tightest, size, root) and near < space.room.size
   claim is_nearest(space, result, size, near)
   claim space.layout.depth(result) == space.layout.depth(tightest)
   claim if near == root { result == tightest }

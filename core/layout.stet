@@ -64,6 +64,9 @@ pub spec fn Layout.is_inside(self, id: Size, branch: Size) -> Bool {
 
 // Going out from `near`, we come to a location that has `branch` before one that has `other`.
 pub spec fn Layout.is_nearer(self, branch: Size, other: Size, near: Size) -> Bool {
+  // So naming the root is the same as naming no location.
+  claim if near == root and other < @locations.size { not result }
+
   any outer in 0..@locations.size {
     @is_inside(near, outer) and @is_inside(branch, outer) and not @is_inside(other, outer)
   }

@@ -1,6 +1,6 @@
 // Chooses the branch that a placed group moves to, and the places that it has there.
 
-import ./fit { pick_spots }
+import ./fit { is_snugger, pick_spots }
 import ./layout { Layout }
 import ./space { Space, Spot, share_in }
 
@@ -21,16 +21,13 @@ pub spec fn is_best_refuge(space: Space, spots: [Spot], branch: Size) -> Bool {
   }
 }
 
-// The group has more open places in it than in the other, or else it has less room, or else it was
-// added first.
+// The group has more open places in it than in the other, or as many and it's snugger.
 spec fn is_preferred(space: Space, spots: [Spot], branch: Size, other: Size) -> Bool {
   require branch < space.room.size and other < space.room.size
 
   own = share_in(space.layout, spots, branch)
   others_own = share_in(space.layout, spots, other)
-  if own != others_own { return own > others_own }
-  if space.room[branch] != space.room[other] { return space.room[branch] < space.room[other] }
-  branch < other
+  if own != others_own { own > others_own } else { is_snugger(space, branch, other) }
 }
 
 // Returns the best branch at depth `widest` or deeper for the group that has these spots.
