@@ -4,8 +4,8 @@ import ./layout { Layout }
 import ./roster { Roster, Tenant }
 import ./space { Space, Spot, share_in }
 import ./spare {
-  Trial, in_sparing_order, live_in, makes_room, members_of, narrower_is_no_help, needs_priority,
-  room_below, room_without, spare_the_rest, would_do_instead,
+  Trial, in_sparing_order, live_in, makes_room, members_of, narrower_is_no_help, room_below,
+  room_without, spare_the_rest, would_do_instead,
 }
 
 part proofs/displace

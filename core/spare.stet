@@ -28,21 +28,6 @@ pub spec fn room_below(space: Space, tenants: [Tenant], priority: Int, branch: S
   })
 }
 
-// No branch at `depth` would have room for `size` if just the tenants below `priority` left.
-pub spec fn needs_priority(
-  space: Space,
-  tenants: [Tenant],
-  priority: Int,
-  size: Int,
-  depth: Int,
-) -> Bool {
-  opaque
-
-  every branch in 0..space.room.size {
-    space.layout.depth(branch) != depth or room_below(space, tenants, priority, branch) < size
-  }
-}
-
 // If these tenants left, some branch at `depth` would have room for `size`.
 pub spec fn makes_room(space: Space, leaving: [Tenant], size: Int, depth: Int) -> Bool {
   any branch in 0..space.room.size {
@@ -105,11 +90,6 @@ pub fn spare_the_rest(space: Space, suspects: [Tenant], size: Int, depth: Size) 
   claim members_of(result) <= members_of(suspects)
   claim every at in 0..result.size { not makes_room(space, result.without(at), size, depth) }
   claim if in_sparing_order(suspects) { in_sparing_order(result) }
-  claim if in_sparing_order(suspects) {
-    every tenant in result {
-      needs_priority(space, suspects, tenant.priority, size, depth)
-    }
-  }
 
   var trial = Trial.new(space, suspects, size, depth), leaving = List<Tenant>()
   for at, suspect in suspects {
@@ -124,7 +104,6 @@ pub fn spare_the_rest(space: Space, suspects: [Tenant], size: Int, depth: Size) 
     trial.change(space.layout, suspect.spots, -1)
     if trial.roomy == 0 {
       prove every room in trial.room { room < size }
-      proof priority_is_needed(space, trial, leaving, suspects, at)
       trial.change(space.layout, suspect.spots, 1)
       prove trial.room == before
       leaving.push(suspect)

@@ -3,7 +3,11 @@ part of displace
 // What's known of the tenants below `limit` holds of the whole roster, for any lower priority.
 proof fn lesser_make_no_room(roster: Roster, limit: Int, priority: Int, size: Int, depth: Size) {
   require priority <= limit
-  require needs_priority(roster.space, lesser_tenants(roster, limit), priority, size, depth)
+  require every branch in 0..roster.space.room.size {
+    roster.space.layout.depth(branch) != depth
+      or room_below(roster.space, lesser_tenants(roster, limit), priority, branch) < size
+  }
+
   claim not makes_room(roster.space, lesser_tenants(roster, priority), size, depth)
 }
 
