@@ -7,7 +7,8 @@ pub module
 must only panic explicitly
 
 import ./core/displace { lesser_tenants, tenants_inside, who_must_leave }
-import ./core/fit { are_lowest_free, is_nearest, nearest_branch, pick_spots, tightest_branch }
+import ./core/divide { are_lowest_free, pick_spots }
+import ./core/fit { is_nearest, nearest_branch, tightest_branch }
 import ./core/layout { Layout, closed_all_through, inside_by_path, outer_exists, root }
 import ./core/relocate { can_hold, find_refuge, gather_in, is_best_refuge }
 import ./core/roster { Roster, Tenant }

@@ -1,6 +1,7 @@
 // Chooses the branch that a placed group moves to, and the places that it has there.
 
-import ./fit { is_snugger, pick_spots }
+import ./divide { pick_spots }
+import ./fit { is_snugger }
 import ./layout { Layout }
 import ./space { Space, Spot, share_in }
 
