@@ -6,16 +6,15 @@ pub module
 // A panic would cost the caller its tree, so indexes and sums have to be proved, here and in core/.
 must only panic explicitly
 
-import ./core/displace { lesser_tenants, tenants_inside, who_must_leave }
+import ./core/displace { lesser_tenants, who_must_leave }
 import ./core/divide { are_lowest_free, pick_spots }
 import ./core/fit { is_nearest, nearest_branch, tightest_branch }
 import ./core/layout { Layout, closed_all_through, inside_by_path, outer_exists, root }
 import ./core/relocate { can_hold, find_refuge, gather_in, is_best_refuge }
-import ./core/roster { Roster, Tenant }
+import ./core/roster { Roster, Tenant, in_sparing_order }
 import ./core/space { Space, Spot, room_is_free_inside, share_in }
 import ./core/spare {
-  in_sparing_order, makes_room, members_of, narrower_is_no_help, room_without, some_free_no_more,
-  would_do_instead,
+  makes_room, members_of, narrower_is_no_help, room_without, some_free_no_more, would_do_instead,
 }
 
 pub data Request {
@@ -200,7 +199,7 @@ pub fn Tree.close(edit self, path: [Text]) -> ignorable List<Text> fails Problem
 
   branch = @roster.space.layout.find(path) else fail :unknown_location(path)
   @roster.set_closed(branch, true)
-  inside = tenants_inside(@roster, branch)
+  inside = @roster.tenants_inside(branch)
   names = inside.map(tenant => tenant.name)
   prove tenants_named(@roster, names) == inside
   prove every id, location in @roster.space.layout.locations {

@@ -1,11 +1,11 @@
 // Chooses the groups that would have to leave to make room for a more important one.
 
 import ./layout { Layout }
-import ./roster { Roster, Tenant }
-import ./space { Space, Spot, share_in }
+import ./roster { Roster, Tenant, in_sparing_order, right_to_stay }
+import ./space { Space, share_in }
 import ./spare {
-  Trial, in_sparing_order, live_in, makes_room, members_of, narrower_is_no_help, room_below,
-  room_without, spare_the_rest, would_do_instead,
+  Trial, live_in, makes_room, members_of, narrower_is_no_help, room_below, room_without,
+  spare_the_rest, would_do_instead,
 }
 
 part proofs/displace
@@ -79,36 +79,6 @@ pub fn who_must_leave(roster: Roster, priority: Int, size: Int, depth: Size) -> 
   }
 
   leaving
-}
-
-// Returns the tenants that have a place in a branch, open or not, in sparing order.
-pub fn tenants_inside(roster: Roster, branch: Size) -> List<Tenant> {
-  spec layout = roster.space.layout
-
-  claim result.all_distinct(tenant => tenant.name) and in_sparing_order(result)
-  claim every tenant in result { roster.tenants.get(tenant.name) == tenant }
-  claim every _, tenant in roster.tenants {
-    result.has(tenant) == any spot in tenant.spots { layout.is_inside(spot.location, branch) }
-  }
-
-  var inside = roster.tenants.values()
-  inside.retain(tenant => tenant.spots.any(spot => is_in(roster.space.layout, spot, branch)))
-  prove every _, tenant in roster.tenants {
-    inside.has(tenant) == any spot in tenant.spots { layout.is_inside(spot.location, branch) }
-  }
-
-  inside.sorted_by(tenant => right_to_stay(tenant))
-}
-
-fn is_in(layout: Layout, spot: Spot, branch: Size) -> Bool {
-  claim result == layout.is_inside(spot.location, branch)
-
-  layout.locations.get(spot.location) is some(location) and location.lineage.has(branch)
-}
-
-// A tenant with a lower key is spared sooner: the more important, then the larger, then the older.
-fn right_to_stay(tenant: Tenant) -> (i128, Int, Int) {
-  (-i128(tenant.priority), -tenant.spots.size, tenant.arrival)
 }
 
 // Of the branches at `depth` or deeper that could have room for `size`, returns the plan for the

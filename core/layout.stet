@@ -103,6 +103,13 @@ pub fn Layout.find(self, path: [Text]) -> Size? {
   try @ids.get(path)
 }
 
+// Returns whether a location is in a branch, open or not.
+pub fn Layout.lies_in(self, id: Size, branch: Size) -> Bool {
+  claim result == @is_inside(id, branch)
+
+  @locations.get(id) is some(location) and location.lineage.has(branch)
+}
+
 // Returns the branch at `depth` in which a location's free places count as room. There's none if
 // the location is closed, or its path is shorter than that.
 pub fn Layout.open_branch_at(self, id: Size, depth: Size) -> Size? {

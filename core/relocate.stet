@@ -122,6 +122,5 @@ fn can_stay(layout: Layout, spot: Spot, branch: Size) -> Bool {
   proved require spot.location < layout.locations.size
   claim result == layout.is_open_inside(spot.location, branch)
 
-  location = layout.locations[spot.location]
-  location.is_open and location.lineage.has(branch)
+  layout.locations[spot.location].is_open and layout.lies_in(spot.location, branch)
 }

@@ -1,4 +1,4 @@
-// Which group holds which places.
+// Which group holds which places, and which groups have the most right to keep them.
 
 import ./space { Space, Spot, share_in }
 
@@ -7,6 +7,24 @@ pub data Tenant {
   priority: Int,
   arrival: Int,  // How many groups were admitted before this one.
   spots: List<Spot>,
+}
+
+// In *sparing order*, the higher priority comes first, then the larger, then the older.
+pub spec fn in_sparing_order(tenants: [Tenant]) -> Bool {
+  every later in 0..tenants.size {
+    every earlier in 0..later { may_precede(tenants[earlier], tenants[later]) }
+  }
+}
+
+spec fn may_precede(tenant: Tenant, other: Tenant) -> Bool {
+  if tenant.priority != other.priority { return tenant.priority > other.priority }
+  if tenant.spots.size != other.spots.size { return tenant.spots.size > other.spots.size }
+  tenant.arrival <= other.arrival
+}
+
+// A tenant with a lower key is spared sooner: the more important, then the larger, then the older.
+pub fn right_to_stay(tenant: Tenant) -> (i128, Int, Int) {
+  (-i128(tenant.priority), -tenant.spots.size, tenant.arrival)
 }
 
 pub type Roster {
@@ -48,6 +66,25 @@ pub fn Roster.new(max_depth: Size) -> Roster {
   claim every location in result.space.layout.locations { not location.is_closed_itself }
 
   Roster { space: Space.new(max_depth), tenants: Map(), arrivals: 0 }
+}
+
+// Returns the tenants that have a place in a branch, open or not, in sparing order.
+pub fn Roster.tenants_inside(self, branch: Size) -> List<Tenant> {
+  spec layout = @space.layout
+
+  claim result.all_distinct(tenant => tenant.name) and in_sparing_order(result)
+  claim every tenant in result { @tenants.get(tenant.name) == tenant }
+  claim every _, tenant in @tenants {
+    result.has(tenant) == any spot in tenant.spots { layout.is_inside(spot.location, branch) }
+  }
+
+  var inside = @tenants.values()
+  inside.retain(tenant => tenant.spots.any(spot => @space.layout.lies_in(spot.location, branch)))
+  prove every _, tenant in @tenants {
+    inside.has(tenant) == any spot in tenant.spots { layout.is_inside(spot.location, branch) }
+  }
+
+  inside.sorted_by(tenant => right_to_stay(tenant))
 }
 
 // Gives places to a location that has none yet, and adds it if it's new.

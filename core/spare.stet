@@ -1,7 +1,7 @@
 // Works out which of some groups can stay, and still leave room for a new one.
 
 import ./layout { Layout }
-import ./roster { Tenant }
+import ./roster { Tenant, in_sparing_order }
 import ./space { Space, Spot, outer_has_more_room, share_in }
 
 part proofs/spare
@@ -65,19 +65,6 @@ pub spec fn would_do_instead(
 ) -> Bool {
   makes_room(space, [alone], size, depth)
     and any tenant in leaving { alone.priority <= tenant.priority }
-}
-
-// The higher priority comes first, then the larger, then the older.
-pub spec fn in_sparing_order(tenants: [Tenant]) -> Bool {
-  every later in 0..tenants.size {
-    every earlier in 0..later { may_precede(tenants[earlier], tenants[later]) }
-  }
-}
-
-spec fn may_precede(tenant: Tenant, other: Tenant) -> Bool {
-  if tenant.priority != other.priority { return tenant.priority > other.priority }
-  if tenant.spots.size != other.spots.size { return tenant.spots.size > other.spots.size }
-  tenant.arrival <= other.arrival
 }
 
 // Returns the suspects that have to leave. It gives each a chance to stay, in their order.
