@@ -12,7 +12,7 @@ import ./core/fit { is_nearest, nearest_branch, tightest_branch }
 import ./core/layout { Layout, closed_all_through, inside_by_path, outer_exists, root }
 import ./core/relocate { can_hold, find_refuge, gather_in, is_best_refuge }
 import ./core/roster { Roster, Tenant, in_sparing_order }
-import ./core/space { Space, Spot, room_is_free_inside, share_in }
+import ./core/space { Space, Spot, room_is_free_inside, stake_in }
 import ./core/spare {
   makes_room, members_of, narrower_is_no_help, room_without, some_free_no_more, would_do_instead,
 }
@@ -460,7 +460,7 @@ pub fn Tree.release(edit self, name: Str) fails Problem {
   claim if succeeds {
     every branch, room in was.space.room {
       @roster.space.room[branch]
-        == room + share_in(was.space.layout, was.tenants[name].spots, branch)
+        == room + stake_in(was.space.layout, was.tenants[name].spots, branch)
     }
   }
 
@@ -635,7 +635,7 @@ spec fn Tree.make_room_to_move(self, names: [Text], mover: Str, depth: Int) -> B
     and any branch in 0..space.room.size {
       space.layout.depth(branch) == depth
         and room_without(space, tenants_named(@roster, names), branch)
-            + share_in(space.layout, tenant.spots, branch)
+            + stake_in(space.layout, tenant.spots, branch)
           >= tenant.spots.size
     }
 }

@@ -1,11 +1,13 @@
 // Chooses the groups that would have to leave to make room for a more important one.
 
-import ./layout { Layout }
 import ./roster { Roster, Tenant, in_sparing_order, right_to_stay }
-import ./space { Space, share_in }
+import ./space { Space, stake_in }
 import ./spare {
   Trial, live_in, makes_room, members_of, narrower_is_no_help, room_below, room_without,
   spare_the_rest, would_do_instead,
+}
+import ./stakes {
+  Stake, are_stakes_in, places_from, places_of, stake_from, stakes_by_branch, tenants_of,
 }
 
 part proofs/displace
@@ -158,150 +160,6 @@ fn cheapest_on_level(space: Space, lesser: [Tenant], size: Int, depth: Size) -> 
   cheapest
 }
 
-// How many open places a tenant has in one branch. `tenant` is a position in the lesser tenants.
-data Stake { tenant: Size, places: Size }
-
-spec fn places_of(stakes: [Stake]) -> Int { stakes.sum(stake => stake.places) }
-
-// How many of the places belong to tenants of this priority or a higher one.
-spec fn staked_from(lesser: [Tenant], stakes: [Stake], priority: Int) -> Int {
-  stakes.sum(stake => {
-    if lesser.get(stake.tenant) is some(tenant) and tenant.priority >= priority {
-      stake.places
-    } else {
-      0
-    }
-  })
-}
-
-// How many open places in a branch belong to tenants of this priority or a higher one.
-spec fn share_from(layout: Layout, tenants: [Tenant], priority: Int, branch: Size) -> Int {
-  tenants.sum(tenant => if tenant.priority >= priority {
-    share_in(layout, tenant.spots, branch)
-  } else {
-    0
-  })
-}
-
-spec fn tenants_of(lesser: [Tenant], stakes: [Stake]) -> [Tenant] {
-  require every stake in stakes { stake.tenant < lesser.size }
-
-  stakes.map(stake => lesser[stake.tenant])
-}
-
-// There's one stake for each tenant that has open places in the branch, and it counts them all.
-spec fn are_stakes_in(layout: Layout, tenants: [Tenant], stakes: [Stake], branch: Size) -> Bool {
-  stakes.all_distinct(stake => stake.tenant)
-    and (every stake in stakes {
-      stake.tenant < tenants.size
-        and stake.places == share_in(layout, tenants[stake.tenant].spots, branch)
-    })
-    and every at, tenant in tenants {
-      share_in(layout, tenant.spots, branch) == 0 or any stake in stakes { stake.tenant == at }
-    }
-}
-
-// The same, partway through the tenant at `at`, of which `places` have been counted.
-spec fn are_stakes_so_far(
-  layout: Layout,
-  tenants: [Tenant],
-  stakes: [Stake],
-  branch: Size,
-  at: Size,
-  places: Int,
-) -> Bool {
-  at <= tenants.size
-    and if places == 0 {
-      are_stakes_in(layout, tenants[..at], stakes, branch)
-    } else {
-      stakes.last() is some(last)
-        and last.tenant == at
-        and last.places == places
-        and are_stakes_in(layout, tenants[..at], stakes[..stakes.size - 1], branch)
-    }
-}
-
-// Leaves out the branches that could never have enough room.
-fn stakes_by_branch(space: Space, lesser: [Tenant], trial: Trial) -> List<List<Stake>> {
-  proved require trial.shows(space, lesser) and trial.size > 0 and live_in(space, lesser)
-  claim result.size == trial.room.size
-  claim every list in result {
-    every stake in list { stake.tenant < lesser.size }
-  }
-
-  claim every branch, room in trial.room {
-    room < trial.size or every priority: Int {
-      staked_from(lesser, result[branch], priority)
-        == share_from(space.layout, lesser, priority, branch)
-    }
-  }
-
-  claim every branch, room in trial.room {
-    room < trial.size or are_stakes_in(space.layout, lesser, result[branch], branch)
-  }
-
-  var stakes = List.filled(trial.room.size, List<Stake>())
-  for at, tenant in lesser {
-    invariant stakes.size == trial.room.size
-    invariant every list in stakes {
-      every stake in list { stake.tenant < lesser.size }
-    }
-
-    invariant every branch, room in trial.room {
-      room < trial.size or every priority: Int {
-        staked_from(lesser, stakes[branch], priority)
-          == share_from(space.layout, lesser[..at], priority, branch)
-      }
-    }
-
-    invariant every branch, room in trial.room {
-      room < trial.size or are_stakes_in(space.layout, lesser[..at], stakes[branch], branch)
-    }
-
-    for done, spot in tenant.spots {
-      invariant stakes.size == trial.room.size
-      invariant every list in stakes {
-        every stake in list { stake.tenant < lesser.size }
-      }
-
-      invariant every branch, room in trial.room {
-        room < trial.size or every priority: Int {
-          staked_from(lesser, stakes[branch], priority)
-            == share_from(space.layout, lesser[..at], priority, branch)
-              + if tenant.priority >= priority {
-                share_in(space.layout, tenant.spots[..done], branch)
-              } else {
-                0
-              }
-        }
-      }
-
-      invariant every branch, room in trial.room {
-        room < trial.size
-          or are_stakes_so_far(
-            space.layout,
-            lesser,
-            stakes[branch],
-            branch,
-            at,
-            share_in(space.layout, tenant.spots[..done], branch),
-          )
-      }
-
-      branch = space.layout.open_branch_at(spot.location, trial.depth) else continue
-      if trial.room[branch] < trial.size { continue }
-
-      if edit stakes[branch].last() is some(stake) and stake.tenant == at {
-        stake.places += 1
-      } else {
-        stakes[branch].push(Stake { tenant: at, places: 1 })
-      }
-    }
-  }
-
-  stakes
-}
-
 // Plans for a branch that lacks `shortfall` places, and would have `surplus` left over if all its
 // lesser tenants left.
 fn plan_for_branch(lesser: [Tenant], stakes: [Stake], shortfall: Int, surplus: Int) -> Plan {
@@ -312,7 +170,7 @@ fn plan_for_branch(lesser: [Tenant], stakes: [Stake], shortfall: Int, surplus: I
   claim every priority: Int {
     priority == Int.min_value()
       or priority > result.loss.top_priority
-      or staked_from(lesser, stakes, priority) > surplus
+      or places_from(lesser, stakes, priority) > surplus
   }
 
   claim every stake in stakes {
@@ -347,7 +205,7 @@ fn not_spared(lesser: [Tenant], stakes: [Stake], surplus: Int) -> List<Stake> {
 
   // A priority is lost only if the surplus doesn't cover it and all those above it.
   claim every stake in result {
-    staked_from(lesser, stakes, lesser[stake.tenant].priority) > surplus
+    places_from(lesser, stakes, lesser[stake.tenant].priority) > surplus
   }
 
   var leaving = List<Stake>(), left_over = surplus
@@ -359,10 +217,10 @@ fn not_spared(lesser: [Tenant], stakes: [Stake], surplus: Int) -> List<Stake> {
       and every each in leaving { in_order[..at].has(each) }
     invariant in_sparing_order(tenants_of(lesser, leaving))
     invariant every each in leaving {
-      staked_from(lesser, in_order, lesser[each.tenant].priority) > surplus
+      places_from(lesser, in_order, lesser[each.tenant].priority) > surplus
     }
 
-    prove staked_from(lesser, in_order, lesser[stake.tenant].priority)
+    prove places_from(lesser, in_order, lesser[stake.tenant].priority)
       >= places_of(in_order[..at + 1])
     if stake.places <= left_over { left_over -= stake.places } else { leaving.push(stake) }
   }

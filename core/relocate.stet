@@ -3,12 +3,12 @@
 import ./divide { pick_spots }
 import ./fit { is_snugger }
 import ./layout { Layout }
-import ./space { Space, Spot, share_in }
+import ./space { Space, Spot, stake_in }
 
 // The branch's room and the group's own open places in it are enough for all the members.
 pub spec fn can_hold(space: Space, spots: [Spot], branch: Size) -> Bool {
   branch < space.room.size
-    and space.room[branch] + share_in(space.layout, spots, branch) >= spots.size
+    and space.room[branch] + stake_in(space.layout, spots, branch) >= spots.size
 }
 
 // No branch on a narrower level can hold the group, and none on this one that can is preferred.
@@ -26,8 +26,8 @@ pub spec fn is_best_refuge(space: Space, spots: [Spot], branch: Size) -> Bool {
 spec fn is_preferred(space: Space, spots: [Spot], branch: Size, other: Size) -> Bool {
   require branch < space.room.size and other < space.room.size
 
-  own = share_in(space.layout, spots, branch)
-  others_own = share_in(space.layout, spots, other)
+  own = stake_in(space.layout, spots, branch)
+  others_own = stake_in(space.layout, spots, other)
   if own != others_own { own > others_own } else { is_snugger(space, branch, other) }
 }
 
@@ -42,7 +42,7 @@ pub fn find_refuge(space: Space, spots: [Spot], widest: Size) -> Size? {
     }
   }
 
-  own = shares_by_branch(space.layout, spots)
+  own = stake_in_each_branch(space.layout, spots)
   for depth in reverse widest..space.layout.levels.size {
     able =
       space.layout.levels[depth].filter(branch => space.room[branch] + own[branch] >= spots.size)
@@ -54,20 +54,20 @@ pub fn find_refuge(space: Space, spots: [Spot], widest: Size) -> Size? {
   none
 }
 
-// Returns how many of the spots are open and in each branch.
-fn shares_by_branch(layout: Layout, spots: [Spot]) -> List<Size> {
+// Returns the stake that the group with these spots has in each branch, by the branch's id.
+fn stake_in_each_branch(layout: Layout, spots: [Spot]) -> List<Size> {
   proved require every spot in spots { spot.location < layout.locations.size }
   claim result.size == layout.locations.size
-  claim every branch, share in result { share == share_in(layout, spots, branch) }
+  claim every branch, stake in result { stake == stake_in(layout, spots, branch) }
 
-  var shares = List.filled(layout.locations.size, Size(0))
+  var stakes = List.filled(layout.locations.size, Size(0))
   for spot in spots {
     location = layout.locations[spot.location]
     if not location.is_open { continue }
-    for branch in location.lineage { shares[branch] += 1 }
+    for branch in location.lineage { stakes[branch] += 1 }
   }
 
-  shares
+  stakes
 }
 
 // Returns the group's spots once it's in the branch. Members on open places there stay, and the
@@ -87,13 +87,13 @@ pub fn gather_in(space: Space, spots: [Spot], branch: Size) -> List<Spot> {
 
   // The places that they give up are closed or elsewhere, so they add nothing to the branch's room.
   moving = spots.size - spots.count(spot => can_stay(space.layout, spot, branch))
-  prove moving == spots.size - share_in(space.layout, spots, branch)
+  prove moving == spots.size - stake_in(space.layout, spots, branch)
   fresh = pick_spots(space, branch, moving)
 
   var gathered = List<Spot>(), moved = 0
   for at, spot in spots {
     invariant gathered.size == at and gathered.all_distinct(each => each)
-    invariant moved == at - share_in(space.layout, spots[..at], branch) and moved <= fresh.size
+    invariant moved == at - stake_in(space.layout, spots[..at], branch) and moved <= fresh.size
     invariant every done, was in spots[..at] {
       if space.layout.is_open_inside(was.location, branch) {
         gathered[done] == was
@@ -106,9 +106,9 @@ pub fn gather_in(space: Space, spots: [Spot], branch: Size) -> List<Spot> {
       prove not fresh.has(spot) and not gathered.has(spot)
       gathered.push(spot)
     } else {
-      prove share_in(space.layout, spots, branch)
-        == share_in(space.layout, spots[..at], branch)
-          + share_in(space.layout, spots[at + 1..], branch)
+      prove stake_in(space.layout, spots, branch)
+        == stake_in(space.layout, spots[..at], branch)
+          + stake_in(space.layout, spots[at + 1..], branch)
       prove not gathered.has(fresh[moved])
       gathered.push(fresh[moved])
       moved += 1

@@ -1,6 +1,6 @@
 // Which group holds which places, and which groups have the most right to keep them.
 
-import ./space { Space, Spot, share_in }
+import ./space { Space, Spot, stake_in }
 
 pub data Tenant {
   name: Text,
@@ -160,7 +160,7 @@ pub fn Roster.release(edit self, name: Str) {
 
   claim @space.has_shape_of(old @space)
   claim every branch, was in old @space.room {
-    @space.room[branch] == was + share_in(@space.layout, (old @tenants)[name].spots, branch)
+    @space.room[branch] == was + stake_in(@space.layout, (old @tenants)[name].spots, branch)
   }
 
   tenant = @tenants.swap_remove(name) else never

@@ -72,8 +72,9 @@ pub spec fn Space.extends(self, earlier: Space, path: [Text]) -> Bool {
   }
 }
 
-// How many of the spots are open and in a branch, which is the room that it gains if they're freed.
-pub spec fn share_in(layout: Layout, spots: [Spot], branch: Size) -> Int {
+// A group's *stake* in a branch is how many of its spots are open and in it. That's the room that
+// the branch gains if they're freed.
+pub spec fn stake_in(layout: Layout, spots: [Spot], branch: Size) -> Int {
   spots.count(spot => layout.is_open_inside(spot.location, branch))
 }
 
@@ -174,16 +175,16 @@ pub fn Space.vacate(edit self, spots: [Spot]) {
     @is_held(spot) == ((old self).is_held(spot) and not spots.has(spot))
   }
 
-  claim every branch, was in old @room { @room[branch] == was + share_in(@layout, spots, branch) }
+  claim every branch, was in old @room { @room[branch] == was + stake_in(@layout, spots, branch) }
 
   for at, spot in spots {
     invariant every other: Spot {
       @is_held(other) == ((old self).is_held(other) and not spots[..at].has(other))
     }
 
-    // Each branch has got back its share of the spots that are done.
+    // Each branch has got back the open spots in it that are done.
     invariant every branch, was in old @room {
-      @room[branch] == was + share_in(@layout, spots[..at], branch)
+      @room[branch] == was + stake_in(@layout, spots[..at], branch)
     }
 
     proof room_is_within_capacity(self, spot.location)

@@ -2,7 +2,7 @@
 
 import ./layout { Layout }
 import ./roster { Tenant, in_sparing_order }
-import ./space { Space, Spot, outer_has_more_room, share_in }
+import ./space { Space, Spot, outer_has_more_room, stake_in }
 
 part proofs/spare
 
@@ -18,13 +18,13 @@ pub spec fn members_of(tenants: [Tenant]) -> Int { tenants.sum(tenant => tenant.
 // The room that a branch would have if these tenants left.
 pub spec fn room_without(space: Space, leaving: [Tenant], branch: Size) -> Int {
   (space.room.get(branch) else 0)
-    + leaving.sum(tenant => share_in(space.layout, tenant.spots, branch))
+    + leaving.sum(tenant => stake_in(space.layout, tenant.spots, branch))
 }
 
 // The room that a branch would have if just those of the tenants that are below `priority` left.
 pub spec fn room_below(space: Space, tenants: [Tenant], priority: Int, branch: Size) -> Int {
   (space.room.get(branch) else 0) + tenants.sum(tenant => {
-    if tenant.priority < priority { share_in(space.layout, tenant.spots, branch) } else { 0 }
+    if tenant.priority < priority { stake_in(space.layout, tenant.spots, branch) } else { 0 }
   })
 }
 
@@ -121,7 +121,7 @@ pub spec fn Trial.shows(self, space: Space, leaving: [Tenant]) -> Bool {
 // No branch would have enough room if this tenant stayed.
 spec fn Trial.needs(self, layout: Layout, tenant: Tenant) -> Bool {
   every branch, room in @room {
-    layout.depth(branch) != @depth or room - share_in(layout, tenant.spots, branch) < @size
+    layout.depth(branch) != @depth or room - stake_in(layout, tenant.spots, branch) < @size
   }
 }
 
@@ -151,7 +151,7 @@ fn Trial.change(edit self, layout: Layout, spots: [Spot], change: Int) {
   claim every branch, was in old @room {
     @room[branch]
       == was
-        + if layout.depth(branch) == @depth { change * share_in(layout, spots, branch) } else { 0 }
+        + if layout.depth(branch) == @depth { change * stake_in(layout, spots, branch) } else { 0 }
   }
 
   for spot in spots {

@@ -75,14 +75,14 @@ test "a group on the narrower branch's list stays if the rest make room within t
 // Returns a full tree. Each group is given with how many members it has in each location.
 fn full_of(groups: [(Text, List<(Text, Int)>)]) -> Tree {
   var used = Map<Text, Int>(), tree = racks([])
-  for (_, shares) in groups {
-    for (path, members) in shares { used.get_or_insert(path, 0) += members }
+  for (_, stakes) in groups {
+    for (path, members) in stakes { used.get_or_insert(path, 0) += members }
   }
 
   for path, places in used { tree.add(path_of(path), places) }
-  for (name, shares) in groups {
+  for (name, stakes) in groups {
     var places = List<Text>()
-    for (path, members) in shares {
+    for (path, members) in stakes {
       used[path] -= members
       places.append(List.filled_by(members, member => "{path}#{used[path] + member}"))
     }

@@ -43,7 +43,7 @@ proof fn stakes_are_room(space: Space, lesser: [Tenant], stakes: [Stake], branch
   require branch < space.room.size
   require every stake in stakes {
     stake.tenant < lesser.size
-      and stake.places == share_in(space.layout, lesser[stake.tenant].spots, branch)
+      and stake.places == stake_in(space.layout, lesser[stake.tenant].spots, branch)
   }
 
   claim room_without(space, tenants_of(lesser, stakes), branch)
@@ -52,8 +52,8 @@ proof fn stakes_are_room(space: Space, lesser: [Tenant], stakes: [Stake], branch
 
 proof fn all_are_staked(space: Space, lesser: [Tenant], stakes: [Stake], branch: Size) {
   require branch < space.room.size, every stake in stakes { stake.tenant < lesser.size }
-  require staked_from(lesser, stakes, Int.min_value())
-    == share_from(space.layout, lesser, Int.min_value(), branch)
+  require places_from(lesser, stakes, Int.min_value())
+    == stake_from(space.layout, lesser, Int.min_value(), branch)
   claim room_without(space, lesser, branch) == space.room[branch] + places_of(stakes)
 }
 
@@ -71,7 +71,7 @@ proof fn least_by_stakes(
   require every priority: Int {
     priority == Int.min_value()
       or priority > loss.top_priority
-      or share_from(space.layout, lesser, priority, branch)
+      or stake_from(space.layout, lesser, priority, branch)
         > room_without(space, lesser, branch) - size
   }
 
