@@ -1,4 +1,12 @@
-// Chooses the groups that would have to leave to make room for a more important one.
+// Chooses the groups that would have to leave to make room for a more important one. NOTES.md gives
+// the five steps, and these functions take them:
+//
+// 1. Find the branches that could have room: `cheapest_plan` goes through the levels, and
+//    `cheapest_on_level` through the branches on each.
+// 2. Make each branch's list, which is called a Plan here: `not_spared`.
+// 3. See whether one group alone would do instead: `plan_for_branch`.
+// 4. Choose a list: `cheapest_on_level` on each level, and `cheapest_plan` between the levels.
+// 5. Give the groups on it a last chance to stay: `spare_the_rest`, in spare.stet.
 
 import ./roster { Roster, Tenant, in_sparing_order, right_to_stay }
 import ./space { Space, stake_in }
@@ -11,6 +19,15 @@ import ./stakes {
 }
 
 part proofs/displace
+
+// A branch's list: who would leave to make the room there, in sparing order.
+data Plan { leaving: List<Stake>, loss: Loss }
+
+// Losses compare field by field. A group leaves whole, so `members` counts those outside the
+// branch.
+data Loss { top_priority: Int, members: i128 }
+
+Loss is Ordered
 
 pub spec fn lesser_tenants(roster: Roster, priority: Int) -> [Tenant] {
   roster.tenants.values().filter(tenant => tenant.priority < priority)
@@ -83,8 +100,8 @@ pub fn who_must_leave(roster: Roster, priority: Int, size: Int, depth: Size) -> 
   leaving
 }
 
-// Of the branches at `depth` or deeper that could have room for `size`, returns the plan for the
-// one that costs least to clear.
+// Steps 1 and 4. Of the branches at `depth` or deeper that could have room for `size`, returns the
+// plan for the one that costs least to clear.
 fn cheapest_plan(space: Space, lesser: [Tenant], size: Int, depth: Size) -> Plan? {
   proved require size > 0 and live_in(space, lesser) and not makes_room(space, [], size, depth)
   claim (result is not none) == makes_room(space, lesser, size, depth)
@@ -109,7 +126,7 @@ fn cheapest_plan(space: Space, lesser: [Tenant], size: Int, depth: Size) -> Plan
   cheapest
 }
 
-// The same for the branches at just `depth`. Of equally cheap ones, it takes the first.
+// Steps 1 and 4, for the branches at just `depth`. Of equally cheap ones, it takes the first.
 fn cheapest_on_level(space: Space, lesser: [Tenant], size: Int, depth: Size) -> Plan? {
   proved require size > 0 and live_in(space, lesser)
   claim (result is not none) == makes_room(space, lesser, size, depth)
@@ -160,8 +177,42 @@ fn cheapest_on_level(space: Space, lesser: [Tenant], size: Int, depth: Size) -> 
   cheapest
 }
 
-// Plans for a branch that lacks `shortfall` places, and would have `surplus` left over if all its
-// lesser tenants left.
+// Step 2. Gives each tenant in a branch its chance to stay, in sparing order, and returns those
+// that can't. The branch would have `surplus` places left over if they all left.
+fn not_spared(lesser: [Tenant], stakes: [Stake], surplus: Int) -> List<Stake> {
+  proved require surplus >= 0 and every stake in stakes { stake.tenant < lesser.size }
+  proved require stakes.all_distinct(stake => stake.tenant)
+  claim result.all_distinct(stake => stake.tenant) and every stake in result { stakes.has(stake) }
+  claim in_sparing_order(tenants_of(lesser, result))
+  claim places_of(result) >= places_of(stakes) - surplus
+
+  // A priority is lost only if the surplus doesn't cover it and all those above it.
+  claim every stake in result {
+    places_from(lesser, stakes, lesser[stake.tenant].priority) > surplus
+  }
+
+  var leaving = List<Stake>(), left_over = surplus
+  in_order = stakes.sorted_by(stake => right_to_stay(lesser[stake.tenant]))
+  for at, stake in in_order {
+    invariant left_over >= 0
+    invariant places_of(leaving) + surplus - left_over == places_of(in_order[..at])
+    invariant leaving.all_distinct(each => each.tenant)
+      and every each in leaving { in_order[..at].has(each) }
+    invariant in_sparing_order(tenants_of(lesser, leaving))
+    invariant every each in leaving {
+      places_from(lesser, in_order, lesser[each.tenant].priority) > surplus
+    }
+
+    prove places_from(lesser, in_order, lesser[stake.tenant].priority)
+      >= places_of(in_order[..at + 1])
+    if stake.places <= left_over { left_over -= stake.places } else { leaving.push(stake) }
+  }
+
+  leaving
+}
+
+// Step 3. Returns step 2's list for a branch that lacks `shortfall` places, or else one tenant that
+// would make the room alone at less loss.
 fn plan_for_branch(lesser: [Tenant], stakes: [Stake], shortfall: Int, surplus: Int) -> Plan {
   proved require surplus >= 0 and every stake in stakes { stake.tenant < lesser.size }
   proved require stakes.all_distinct(stake => stake.tenant)
@@ -195,47 +246,28 @@ fn plan_for_branch(lesser: [Tenant], stakes: [Stake], shortfall: Int, surplus: I
   plan_of(lesser, [smallest])
 }
 
-// Gives each tenant in a branch its chance to stay, and returns those that can't, in that order.
-fn not_spared(lesser: [Tenant], stakes: [Stake], surplus: Int) -> List<Stake> {
-  proved require surplus >= 0 and every stake in stakes { stake.tenant < lesser.size }
-  proved require stakes.all_distinct(stake => stake.tenant)
-  claim result.all_distinct(stake => stake.tenant) and every stake in result { stakes.has(stake) }
-  claim in_sparing_order(tenants_of(lesser, result))
-  claim places_of(result) >= places_of(stakes) - surplus
-
-  // A priority is lost only if the surplus doesn't cover it and all those above it.
-  claim every stake in result {
-    places_from(lesser, stakes, lesser[stake.tenant].priority) > surplus
-  }
-
-  var leaving = List<Stake>(), left_over = surplus
-  in_order = stakes.sorted_by(stake => right_to_stay(lesser[stake.tenant]))
-  for at, stake in in_order {
-    invariant left_over >= 0
-    invariant places_of(leaving) + surplus - left_over == places_of(in_order[..at])
-    invariant leaving.all_distinct(each => each.tenant)
-      and every each in leaving { in_order[..at].has(each) }
-    invariant in_sparing_order(tenants_of(lesser, leaving))
-    invariant every each in leaving {
-      places_from(lesser, in_order, lesser[each.tenant].priority) > surplus
-    }
-
-    prove places_from(lesser, in_order, lesser[stake.tenant].priority)
-      >= places_of(in_order[..at + 1])
-    if stake.places <= left_over { left_over -= stake.places } else { leaving.push(stake) }
-  }
-
-  leaving
+// Step 4's order, for two branches on one level: the lesser loss, and then the fewer groups.
+fn Plan.is_cheaper_than(self, other: Plan) -> Bool {
+  (@loss, @leaving.size) < (other.loss, other.leaving.size)
 }
 
-// Who would leave to make the room in one branch, in sparing order.
-data Plan { leaving: List<Stake>, loss: Loss }
+fn plan_of(lesser: [Tenant], take leaving: List<Stake>) -> Plan {
+  proved require every stake in leaving { stake.tenant < lesser.size }
+  claim result.leaving == old leaving
+  claim result.loss.members == members_of(tenants_of(lesser, result.leaving))
+  claim every stake in result.leaving { lesser[stake.tenant].priority <= result.loss.top_priority }
+  claim result.loss.top_priority == Int.min_value()
+    or any stake in result.leaving { lesser[stake.tenant].priority == result.loss.top_priority }
 
-// Losses compare field by field. A group leaves whole, so `members` counts those outside the
-// branch.
-data Loss { top_priority: Int, members: i128 }
+  var loss = Loss { top_priority: Int.min_value(), members: 0 }
+  for stake in leaving {
+    tenant = lesser[stake.tenant]
+    loss.top_priority = max(loss.top_priority, tenant.priority)
+    loss.members += tenant.spots.size
+  }
 
-Loss is Ordered
+  Plan { leaving, loss }
+}
 
 // The plan lists different ones of these tenants, in sparing order, and its loss covers them.
 spec fn Plan.is_of(self, lesser: [Tenant]) -> Bool {
@@ -273,27 +305,4 @@ spec fn Loss.is_least_on_level(
   every branch in 0..space.room.size {
     space.layout.depth(branch) != depth or @is_least_for(space, lesser, size, branch)
   }
-}
-
-// Compares two plans for branches on one level.
-fn Plan.is_cheaper_than(self, other: Plan) -> Bool {
-  (@loss, @leaving.size) < (other.loss, other.leaving.size)
-}
-
-fn plan_of(lesser: [Tenant], take leaving: List<Stake>) -> Plan {
-  proved require every stake in leaving { stake.tenant < lesser.size }
-  claim result.leaving == old leaving
-  claim result.loss.members == members_of(tenants_of(lesser, result.leaving))
-  claim every stake in result.leaving { lesser[stake.tenant].priority <= result.loss.top_priority }
-  claim result.loss.top_priority == Int.min_value()
-    or any stake in result.leaving { lesser[stake.tenant].priority == result.loss.top_priority }
-
-  var loss = Loss { top_priority: Int.min_value(), members: 0 }
-  for stake in leaving {
-    tenant = lesser[stake.tenant]
-    loss.top_priority = max(loss.top_priority, tenant.priority)
-    loss.members += tenant.spots.size
-  }
-
-  Plan { leaving, loss }
 }

@@ -67,7 +67,8 @@ pub spec fn would_do_instead(
     and any tenant in leaving { alone.priority <= tenant.priority }
 }
 
-// Returns the suspects that have to leave. It gives each a chance to stay, in their order.
+// Step 5 of a proposal. Gives each suspect a chance to stay, in their order, and returns those that
+// have to leave.
 pub fn spare_the_rest(space: Space, suspects: [Tenant], size: Int, depth: Size) -> List<Tenant> {
   proved require size > 0 and makes_room(space, suspects, size, depth)
   proved require suspects.all_distinct(tenant => tenant.name) and live_in(space, suspects)
