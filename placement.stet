@@ -17,6 +17,8 @@ import ./core/spare {
   makes_room, members_of, narrower_is_no_help, room_without, some_free_no_more, would_do_instead,
 }
 
+part terms, proofs/placement, proofs/several_calls
+
 pub data Request {
   name: Text,     // No other group in the tree can have this name.
   size: Int,      // How many members the group has. Each needs one place.
@@ -547,214 +549,6 @@ fn Tree.describe(self, tenant: Tenant) -> Group {
   Group { name: tenant.name, priority: tenant.priority, places }
 }
 
-spec fn Tree.is_closed_itself(self, path: List<Text>) -> Bool {
-  @roster.space.layout.find(path) is some(id)
-    and @roster.space.layout.locations[id].is_closed_itself
-}
-
-spec fn Tree.has_place_inside(self, name: Str, path: [Text]) -> Bool {
-  @roster.tenants.get(name) is some(tenant) and any spot in tenant.spots {
-    path.is_prefix_of(@roster.space.layout.locations[spot.location].path)
-  }
-}
-
-// No path that's closed leads to any of the places.
-spec fn Tree.are_open(self, places: [Place]) -> Bool {
-  every place in places {
-    every path: List<Text> {
-      if @is_closed_itself(path) { not path.is_prefix_of(place.location) }
-    }
-  }
-}
-
-// This is the earlier tree with just this path closed or reopened. Every group has its places
-// still.
-spec fn Tree.is_after_setting(self, earlier: Tree, path: [Text], is_closed: Bool) -> Bool {
-  was = earlier.roster
-  @levels == earlier.levels
-    and identical(@roster.tenants, was.tenants)
-    and identical(@roster.space.places, was.space.places)
-    and was.space.layout.find(path) is some(branch)
-    and @roster.space.layout.is_after_setting(was.space.layout, branch, is_closed)
-    and every other: List<Text> {
-      @is_closed_itself(other)
-        == if other == path { is_closed } else { earlier.is_closed_itself(other) }
-    }
-}
-
-// The levels, the locations, their numbers of places and which are closed are as they were in the
-// earlier tree.
-spec fn Tree.has_locations_of(self, earlier: Tree) -> Bool {
-  @levels == earlier.levels and @roster.space.has_shape_of(earlier.roster.space)
-}
-
-// This tree is what the earlier one became when just the named groups were released.
-internal spec fn Tree.is_after_leaving(self, earlier: Tree, names: [Text]) -> Bool {
-  was = earlier.roster
-  @levels == earlier.levels
-    and identical(@roster.space.layout, was.space.layout)
-    and (every name in names { was.tenants.has(name) and not @roster.tenants.has(name) })
-    and (every name: Text {
-      names.has(name) or @roster.tenants.get(name) == was.tenants.get(name)
-    })
-    and every branch, room in @roster.space.room {
-      room == room_without(was.space, tenants_named(was, names), branch)
-    }
-}
-
-// Displacing every group below `priority` wouldn't make room for the request.
-internal spec fn Tree.has_no_room_below(self, request: Request, priority: Int) -> Bool {
-  widest_depth(@levels, request.spread) is some(depth)
-    and not makes_room(@roster.space, lesser_tenants(@roster, priority), request.size, depth)
-}
-
-// Releasing just this group wouldn't make room for the request.
-internal spec fn Tree.has_no_room_without(self, request: Request, name: Str) -> Bool {
-  widest_depth(@levels, request.spread) is some(depth)
-    and @roster.tenants.get(name) is some(tenant)
-    and not makes_room(@roster.space, [tenant], request.size, depth)
-}
-
-internal spec fn Tree.members_named(self, names: [Text]) -> Int {
-  names.sum(name => @roster.tenants.get(name)?.spots.size else 0)
-}
-
-// These are the names of different groups, each of them below `priority`.
-internal spec fn Tree.are_below(self, names: [Text], priority: Int) -> Bool {
-  names.all_distinct(name => name) and every name in names {
-    @roster.tenants.get(name) is some(tenant) and tenant.priority < priority
-  }
-}
-
-// The named groups have lower priorities than the mover. If they left, a branch at `depth` could
-// hold it.
-spec fn Tree.make_room_to_move(self, names: [Text], mover: Str, depth: Int) -> Bool {
-  space = @roster.space
-  @roster.tenants.get(mover) is some(tenant)
-    and @are_below(names, tenant.priority)
-    and any branch in 0..space.room.size {
-      space.layout.depth(branch) == depth
-        and room_without(space, tenants_named(@roster, names), branch)
-            + stake_in(space.layout, tenant.spots, branch)
-          >= tenant.spots.size
-    }
-}
-
-internal proof fn still_no_room(
-  earlier: Tree,
-  tree: Tree,
-  request: Request,
-  priority: Int,
-  names: [Text],
-) {
-  require earlier.has_no_room_below(request, priority), earlier.are_below(names, priority)
-  require tree.is_after_leaving(earlier, names)
-
-  spec was = earlier.roster
-  spec depth = widest_depth(tree.levels, request.spread) else 0
-  claim every branch, room in tree.roster.space.room {
-    if tree.roster.space.layout.depth(branch) >= depth { room < request.size }
-  } by {
-    some_free_no_more(was.space, tenants_named(was, names), lesser_tenants(was, priority), branch)
-    narrower_is_no_help(was.space, lesser_tenants(was, priority), request.size, depth, branch)
-  }
-}
-
-internal proof fn one_is_not_enough(earlier: Tree, tree: Tree, request: Request, name: Text) {
-  require earlier.has_no_room_without(request, name), tree.is_after_leaving(earlier, [name])
-
-  spec was = earlier.roster
-  spec depth = widest_depth(tree.levels, request.spread) else 0
-  claim every branch, room in tree.roster.space.room {
-    if tree.roster.space.layout.depth(branch) >= depth { room < request.size }
-  } by {
-    narrower_is_no_help(was.space, [was.tenants[name]], request.size, depth, branch)
-  }
-}
-
-internal proof fn nearest_by_path(
-  tree: Tree,
-  size: Int,
-  near: List<Text>,
-  around: List<Text>,
-  rival: List<Text>,
-  chosen: List<Text>,
-) {
-  spec space = tree.roster.space
-  spec layout = space.layout
-
-  require around.is_prefix_of(near), around.is_prefix_of(rival), rival.size == chosen.size
-  require layout.find(rival) is some(other) and space.room[other] >= size
-  require layout.find(chosen) is some(branch)
-    and layout.find(near) is some(wished)
-    and is_nearest(space, branch, size, wished)
-
-  claim around.is_prefix_of(chosen)
-
-  outer_exists(layout, near, around)
-  if layout.find(around) is some(outer) {
-    prove every id, location in layout.locations {
-      layout.is_inside(id, outer) == around.is_prefix_of(location.path)
-    } by {
-      inside_by_path(layout, id, outer)
-    }
-  }
-}
-
-proof fn open_by_path(tree: Tree, spots: [Spot], places: [Place]) {
-  spec layout = tree.roster.space.layout
-
-  require are_places_at(layout, places, spots),
-    every spot in spots { layout.is_open(spot.location) }
-
-  claim tree.are_open(places)
-
-  prove every at, spot in spots {
-    every path: List<Text> {
-      if tree.is_closed_itself(path) { not path.is_prefix_of(places[at].location) }
-    }
-  } by {
-    if layout.find(path) is some(branch) { closed_all_through(layout, branch, spot.location) }
-  }
-}
-
-// How many names of their paths all of a group's places must share.
-spec fn widest_depth(levels: [Text], spread: Spread) -> Int? {
-  match spread {
-    :anywhere => 0
-    :within(level) => 1 + try levels.find(level)
-  }
-}
-
-spec fn tenants_named(roster: Roster, names: [Text]) -> [Tenant] {
-  require every name in names { roster.tenants.has(name) }
-
-  names.map(name => roster.tenants[name])
-}
-
-spec fn describes(layout: Layout, group: Group, tenant: Tenant) -> Bool {
-  group.name == tenant.name
-    and group.priority == tenant.priority
-    and are_places_at(layout, group.places, tenant.spots)
-}
-
-spec fn are_places_at(layout: Layout, places: [Place], spots: [Spot]) -> Bool {
-  places.size == spots.size and every at, spot in spots {
-    layout.locations.get(spot.location) is some(location)
-      and places[at].location == location.path
-      and places[at].number == spot.number
-  }
-}
-
-// Each of the places exists, is free, and is listed only once.
-spec fn are_free(space: Space, places: [Place]) -> Bool {
-  places.all_distinct(place => place) and every place in places {
-    space.layout.find(place.location) is some(id)
-      and 0 <= place.number < space.places[id].capacity
-      and not space.places[id].is_held(place.number)
-  }
-}
-
 fn placement_at(layout: Layout, branch: Size, spots: [Spot]) -> Placement {
   proved require branch < layout.locations.size
   proved require every spot in spots { spot.location < layout.locations.size }
@@ -769,6 +563,7 @@ fn places_at(layout: Layout, spots: [Spot]) -> List<Place> {
   spots.map(spot => Place { location: layout.locations[spot.location].path, number: spot.number })
 }
 
+// Returns the spot of each place. It fails unless they all exist, are free and are different.
 fn free_spots_at(space: Space, places: [Place]) -> List<Spot> fails Problem {
   claim succeeds == are_free(space, places)
   claim if succeeds {

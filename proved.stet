@@ -1,4 +1,10 @@
 // Rules that span several calls. This file is only here for its proofs, and users can't import it.
+//
+// A claim can't make a call that edits a tree. So a rule about such calls is a function that makes
+// them and returns whether the rule held, and its claim is that it always returns true. Most rules
+// have the form "if this happens, then that does". Each early `return true` is a case where the
+// "if" isn't met, such as a bad request or another outcome, so the rule has nothing to say. The
+// last expression is the "then".
 
 import ./placement { Request, Spread, Tree, nearest_by_path, one_is_not_enough, still_no_room }
 
