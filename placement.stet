@@ -17,6 +17,7 @@ import ./core/spare {
   makes_room, members_of, narrower_is_no_help, room_without, some_free_no_more, would_do_instead,
 }
 
+// terms.stet defines the words that the claims use, such as `is_fair_proposal`.
 part terms, proofs/placement, proofs/several_calls
 
 pub data Request {
@@ -251,43 +252,21 @@ pub fn Tree.place(edit self, request: Request, near: [Text] = []) -> Outcome fai
       or was.tenants.has(request.name)
       or widest is none
       or was.space.layout.find(near) is none)
-  claim @has_locations_of(old self)
+  claim @has_locations_of(old self) and @has_groups_of(old self, except: request.name)
 
-  // A group is placed whole or nothing changes, and no other group is touched.
+  // A group is placed whole or nothing changes.
   claim if succeeds and result is :placed(placement) {
-    placement.places.size == request.size
-      and @roster.tenants.get(request.name) is some(tenant)
-      and tenant.priority == request.priority
-      and are_places_at(@roster.space.layout, placement.places, tenant.spots)
-      and @roster.is_newest(request.name)
+    @has_admitted(request, placement.places)
+      and are_lowest_free(was.space, @roster.tenants[request.name].spots)
   } else {
     identical(self, old self)
   }
 
-  claim every other: Text {
-    other == request.name or @roster.tenants.get(other) == was.tenants.get(other)
-  }
-
-  // Its places are all in one branch, which is within its spread and is the nearest with room on
-  // the narrowest level. If it names no location, that's the tightest of all.
-  claim if succeeds and result is :placed(placement) {
-    widest is some(depth)
-      and placement.branch.size >= depth
-      and (every place in placement.places { placement.branch.is_prefix_of(place.location) })
-      and was.space.layout.find(placement.branch) is some(branch)
-      and was.space.layout.find(near) is some(wished)
-      and is_nearest(was.space, branch, request.size, wished)
-  }
-
-  claim if succeeds and result is :placed(placement) { (old self).are_open(placement.places) }
-  claim if succeeds and result is :placed(_) {
-    are_lowest_free(was.space, @roster.tenants[request.name].spots)
-  }
-
-  // A group that fits in the free places is always placed.
-  claim if succeeds and result is not :placed(_) and widest is some(depth) {
-    every branch, room in was.space.room {
-      was.space.layout.depth(branch) < depth or room < request.size
+  claim if succeeds and widest is some(depth) {
+    match result {
+      :placed(placement) => (old self).is_best_placement(placement, request, depth, near)
+      :would_displace(names) => (old self).is_fair_proposal(names, request, depth)
+      :no_room => (old self).is_hopeless(request, depth)
     }
   }
 
@@ -295,43 +274,6 @@ pub fn Tree.place(edit self, request: Request, near: [Text] = []) -> Outcome fai
   claim if succeeds and result is :would_displace(names) and widest is some(depth) {
     who_must_leave(was, request.priority, request.size, depth) is some(leaving)
       and names == leaving.map(tenant => tenant.name)
-  }
-
-  // A proposal names only lower priorities, each once. It makes room, and none could be spared.
-  claim if succeeds and result is :would_displace(names) and widest is some(depth) {
-    names.all_distinct(name => name)
-      and (every name in names {
-        was.tenants.get(name) is some(tenant) and tenant.priority < request.priority
-      })
-      and makes_room(was.space, tenants_named(was, names), request.size, depth)
-      and every at in 0..tenants_named(was, names).size {
-        not makes_room(was.space, tenants_named(was, names).without(at), request.size, depth)
-      }
-  }
-
-  claim if succeeds and result is :would_displace(names) {
-    in_sparing_order(tenants_named(was, names))
-  }
-
-  // Its highest priority is as low as it can be: displacing all that are lower wouldn't make room.
-  claim if succeeds and result is :would_displace(names) and widest is some(depth) {
-    every tenant in tenants_named(was, names) {
-      not makes_room(was.space, lesser_tenants(was, tenant.priority), request.size, depth)
-    }
-  }
-
-  // It never loses more members than one group that would do instead, at no higher a priority.
-  claim if succeeds and result is :would_displace(names) and widest is some(depth) {
-    every _, alone in was.tenants {
-      if would_do_instead(was.space, alone, tenants_named(was, names), request.size, depth) {
-        members_of(tenants_named(was, names)) <= alone.spots.size
-      }
-    }
-  }
-
-  // There's only no room if displacing every lower priority wouldn't make any.
-  claim if succeeds and result is :no_room and widest is some(depth) {
-    not makes_room(was.space, lesser_tenants(was, request.priority), request.size, depth)
   }
 
   if request.size < 1 { fail :no_members(request.name) }
@@ -367,9 +309,9 @@ pub fn Tree.move(edit self, name: Str, spread: Spread) -> Outcome fails Problem 
 
   claim terminates
   claim fails == (not was.tenants.has(name) or widest is none)
-  claim @has_locations_of(old self)
+  claim @has_locations_of(old self) and @has_groups_of(old self, except: name)
 
-  // The whole group ends on open places or nothing changes, and no other group is touched.
+  // The whole group ends on open places or nothing changes.
   claim if succeeds and result is :placed(placement) {
     @roster.tenants.get(name) is some(tenant)
       and tenant.priority == was.tenants[name].priority
@@ -379,10 +321,6 @@ pub fn Tree.move(edit self, name: Str, spread: Spread) -> Outcome fails Problem 
       and (old self).are_open(placement.places)
   } else {
     identical(self, old self)
-  }
-
-  claim every other: Text {
-    other == name or @roster.tenants.get(other) == was.tenants.get(other)
   }
 
   // Its places are all in the best branch within its spread, and members that were on open places
@@ -454,11 +392,7 @@ pub fn Tree.release(edit self, name: Str) fails Problem {
   claim fails == not was.tenants.has(name)
   claim if fails { identical(self, old self) }
   claim not @roster.tenants.has(name)
-  claim @has_locations_of(old self)
-  claim every other: Text {
-    other == name or @roster.tenants.get(other) == was.tenants.get(other)
-  }
-
+  claim @has_locations_of(old self) and @has_groups_of(old self, except: name)
   claim if succeeds {
     every branch, room in was.space.room {
       @roster.space.room[branch]
@@ -511,7 +445,7 @@ pub fn Tree.groups(self) -> List<Group> {
 // closed. Use it for groups that are already running, as when you restart or build a new tree.
 pub fn Tree.restore(edit self, group: Group) fails Problem {
   claim terminates
-  claim @has_locations_of(old self)
+  claim @has_locations_of(old self) and @has_groups_of(old self, except: group.name)
   claim succeeds
     == (not group.places.is_empty()
       and not (old @roster).tenants.has(group.name)
@@ -522,10 +456,6 @@ pub fn Tree.restore(edit self, group: Group) fails Problem {
       and @roster.is_newest(group.name)
   } else {
     identical(self, old self)
-  }
-
-  claim every other: Text {
-    other == group.name or @roster.tenants.get(other) == (old @roster).tenants.get(other)
   }
 
   if group.places.is_empty() { fail :no_members(group.name) }

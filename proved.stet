@@ -6,7 +6,9 @@
 // "if" isn't met, such as a bad request or another outcome, so the rule has nothing to say. The
 // last expression is the "then".
 
-import ./placement { Request, Spread, Tree, nearest_by_path, one_is_not_enough, still_no_room }
+import ./placement {
+  Request, Spread, Tree, nearest_by_path, one_is_not_enough, smaller_makes_no_room, still_no_room,
+}
 
 // No place is given twice, either to two groups or to two members of one.
 pub proof fn no_place_is_given_twice(tree: Tree, name: Text, other_name: Text) {
@@ -89,6 +91,9 @@ pub fn release_one_instead(edit tree: Tree, request: Request, name: Text) -> Boo
   }
 
   if not is_no_higher or members <= alone.places.size { return true }
+
+  // The proof takes minutes without this.
+  proof smaller_makes_no_room(old tree, request, names, name)
   tree.release(name)
   proof one_is_not_enough(old tree, tree, request, name)
   tree.place(request) is not :placed(_)

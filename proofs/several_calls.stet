@@ -56,6 +56,24 @@ internal proof fn still_no_room(
   }
 }
 
+// A group can't make the room alone if it has fewer members than a proposal loses, and no higher a
+// priority than one that it names.
+internal proof fn smaller_makes_no_room(tree: Tree, request: Request, names: [Text], name: Text) {
+  spec tenants = tree.roster.tenants
+
+  require widest_depth(tree.levels, request.spread) is some(depth)
+    and tree.is_fair_proposal(names, request, depth)
+  require tenants.has(name) and tenants[name].spots.size < tree.members_named(names)
+  require any named in names { tenants[name].priority <= tenants[named].priority }
+
+  claim tree.has_no_room_without(request, name)
+
+  // The proof is slow without these steps.
+  spec leaving = tenants_named(tree.roster, names)
+  prove members_of(leaving) == tree.members_named(names)
+  prove any tenant in leaving { tenants[name].priority <= tenant.priority }
+}
+
 // If releasing one group wouldn't make room on the spread's level, it makes none on a narrower one.
 internal proof fn one_is_not_enough(earlier: Tree, tree: Tree, request: Request, name: Text) {
   require earlier.has_no_room_without(request, name), tree.is_after_leaving(earlier, [name])
