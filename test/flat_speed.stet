@@ -3,6 +3,7 @@
 
 import placement { Request, Tree }
 import random
+import ./cluster { host_path, levels }
 
 const hosts = 20_000
 const ratio_limit = 4
@@ -11,10 +12,11 @@ const ratio_limit = 4
 type Twins { racked: Tree, flat: Tree }
 
 fn Twins.new(places: [Int]) -> Twins {
-  var racked = Tree.new(["zone", "rack", "host"]), flat = Tree.new(["host"])
+  var racked = Tree.new(levels), flat = Tree.new(["host"])
   for host, count in places {
-    racked.add(["z{host / 4000}", "r{host / 40}", "h{host}"], count)
-    flat.add(["h{host}"], count)
+    path = host_path(host)
+    racked.add(path, count)
+    flat.add(path.last_items(1), count)
   }
 
   Twins { racked, flat }

@@ -2,10 +2,12 @@
 
 import placement { Request, Spread, Tree }
 import random
+import ./cluster { host_path, levels }
 
 const hosts = 100_000
 
-fn timed<E>(label: Str, work: fn() -> Int fails E) fails E {
+// Does the work, which returns how many things it did, and prints the time for each.
+fn print_rate<E>(label: Str, work: fn() -> Int fails E) fails E {
   start = Clock.monotonic()
   calls = work()
   elapsed = Clock.monotonic() - start
@@ -13,7 +15,7 @@ fn timed<E>(label: Str, work: fn() -> Int fails E) fails E {
 }
 
 fn add_hosts(edit tree: Tree) -> Int {
-  for host in 0..hosts { tree.add(["z{host / 4000}", "r{host / 40}", "h{host}"], 8) }
+  for host in 0..hosts { tree.add(host_path(host), 8) }
   hosts
 }
 
@@ -60,10 +62,10 @@ fn visit(edit tree: Tree, size: Int, near: [Text], branch: [Text]) -> Int {
 }
 
 fn time_cluster() {
-  var tree = Tree.new(["zone", "rack", "host"])
-  timed("add a host", () => add_hosts(edit tree))
-  timed("fill a named zone", () => visit(edit tree, 32_000, ["z24", "r2499"], ["z24"]))
-  timed("place a group", () => fill(edit tree))
+  var tree = Tree.new(levels)
+  print_rate("add a host", () => add_hosts(edit tree))
+  print_rate("fill a named zone", () => visit(edit tree, 32_000, ["z24", "r2499"], ["z24"]))
+  print_rate("place a group", () => fill(edit tree))
 
   cases: List<(Text, Int, Spread)> = [
     ("a host", 8, :within("host")),
@@ -72,14 +74,14 @@ fn time_cluster() {
   ]
 
   for (name, size, spread) in cases {
-    timed("clear {name}", () => {
+    print_rate("clear {name}", () => {
       displace(edit tree, Request { name, size, priority: 10, spread })
       1
     })
   }
 
-  timed("restore a group", () => {
-    var rebuilt = Tree.new(["zone", "rack", "host"])
+  print_rate("restore a group", () => {
+    var rebuilt = Tree.new(levels)
     _ = add_hosts(edit rebuilt)
     groups = tree.groups()
     for group in groups { rebuilt.restore(group) }
@@ -88,7 +90,7 @@ fn time_cluster() {
   })
 
   host = tree.group("half the tree")?.places[0].location else never
-  timed("move half the tree", () => evacuate(edit tree, host[..1], "half the tree"))
+  print_rate("move half the tree", () => evacuate(edit tree, host[..1], "half the tree"))
 }
 
 // Fills a tree with groups of one, and then displaces them all for one group.
@@ -108,20 +110,23 @@ fn main() {
 
   var hall = Tree.new([])
   hall.add([], 500_000)
-  timed("one location", () => replace_singles(hall))
+  print_rate("one location", () => replace_singles(hall))
 
   var flat = Tree.new(["host"])
   for host in 0..50_000 { flat.add(["h{host}"], 1) }
-  timed("one level", () => replace_singles(flat))
+  print_rate("one level", () => replace_singles(flat))
 
   names = List.filled_by(1_000, depth => "level {depth}")
   var deep = Tree.new(names)
   for depth in 0..=names.size { deep.add(names[..depth], 1) }
   deep.add(["side"] + names[1..], 1)
-  timed("search down a thousand levels", () => visit(edit deep, 1, ["side"], ["side"] + names[1..]))
+  print_rate(
+    "search down a thousand levels",
+    () => visit(edit deep, 1, ["side"], ["side"] + names[1..]),
+  )
   deep.close(["side"])
-  timed("a thousand levels", () => replace_singles(deep))
+  print_rate("a thousand levels", () => replace_singles(deep))
 
   _ = deep.place(Request { name: "deep", size: 400, priority: 0, spread: :anywhere })
-  timed("move up a thousand levels", () => evacuate(edit deep, names[..700], "deep"))
+  print_rate("move up a thousand levels", () => evacuate(edit deep, names[..700], "deep"))
 }

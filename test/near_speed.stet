@@ -1,6 +1,7 @@
 // Times requests that fit on 20,000 hosts. Naming a location should add less than a millisecond.
 
 import placement { Request, Tree }
+import ./cluster { host_path, levels }
 
 const hosts = 20_000
 const batch = 100
@@ -11,14 +12,12 @@ const added_limit = 1ms
 // Where a request with no wish scans every host too, a wish shouldn't cost much more than it does.
 const ratio_limit = 3
 
-fn path_of(host: Int) -> List<Text> { ["z{host / 4000}", "r{host / 40}", "h{host}"] }
-
 // Zone z0 has the snuggest hosts and racks, and z1 is closed. None is an exact fit for a request
 // here, so no search ends early.
-fn cluster() -> Tree {
-  var tree = Tree.new(["zone", "rack", "host"])
+fn even_cluster() -> Tree {
+  var tree = Tree.new(levels)
   for host in 0..hosts {
-    tree.add(path_of(host), if host < 4000 { 7 } else { 8 })
+    tree.add(host_path(host), if host < 4000 { 7 } else { 8 })
   }
 
   tree.close(["z1"])
@@ -28,10 +27,10 @@ fn cluster() -> Tree {
 // Zone z0 is one rack, whose hosts are an exact fit for 4. A request with no wish stops at the
 // first of them, and one that names z1 searches nearly every host.
 fn lopsided_cluster() -> Tree {
-  var tree = Tree.new(["zone", "rack", "host"])
+  var tree = Tree.new(levels)
   for host in 0..hosts {
     (zone, places) = if host < 40 { ("z0", 4) } else { ("z1", 8) }
-    tree.add([zone, "r{host / 40}", "h{host}"], places)
+    tree.add([zone] + host_path(host)[1..], places)
   }
 
   tree
@@ -56,12 +55,12 @@ fn time_request(edit tree: Tree, size: Int, near: [Text], zone: Str) -> Duration
 }
 
 fn time_even_zones() {
-  var tree = cluster()
+  var tree = even_cluster()
   cases: List<(List<Text>, Text)> = [
-    (path_of(hosts - 1), "z4"),
+    (host_path(hosts - 1), "z4"),
     (["z4", "r499"], "z4"),
     (["z4"], "z4"),
-    (path_of(4000), "z0"),
+    (host_path(4000), "z0"),
   ]
 
   for size in [4, 100] {

@@ -1,30 +1,13 @@
 // Times proposals on 20,000 full hosts of 8 places, with 40,000 groups. Each should take tens of
 // milliseconds.
 
-import placement { Group, Place, Request, Spread, Tree }
+import placement { Request, Spread, Tree }
+import ./cluster { full_tree }
 
 const hosts = 20_000
 
 // This leaves time for a slow or busy machine. Reading every group for each host would take longer.
 const time_limit = 1s
-
-fn path_of(host: Int) -> List<Text> { ["z{host / 4000}", "r{host / 40}", "h{host}"] }
-
-// Each host has 8 places, and each group has 4 members, whose hosts are `stride` apart.
-fn full_tree(stride: Int) -> Tree {
-  var tree = Tree.new(["zone", "rack", "host"])
-  for host in 0..hosts { tree.add(path_of(host), 8) }
-  for count in 0..2 * hosts {
-    places = List.filled_by(4, member => Place {
-      location: path_of((count / 2 + member * stride) % hosts),
-      number: count % 2 * 4 + member,
-    })
-
-    tree.restore(Group { name: "job {count}", priority: count * 7 % 3, places })
-  }
-
-  tree
-}
 
 fn time_proposal(edit tree: Tree, size: Int, spread: Spread) {
   start = Clock.monotonic()
@@ -39,7 +22,7 @@ fn time_proposal(edit tree: Tree, size: Int, spread: Spread) {
 fn main() {
   for stride in [0, 4001] {
     Console.print("A group's members are {stride} hosts apart")
-    var tree = full_tree(stride)
+    var tree = full_tree(hosts, stride)
     time_proposal(edit tree, 8, :within("host"))
     time_proposal(edit tree, 8, :within("rack"))
     time_proposal(edit tree, 320, :within("rack"))
