@@ -1,4 +1,4 @@
-import ./helpers { at, group, places_of, put, racks, seat }
+import ./helpers { at, places_of, put, racks, request_for, seat }
 
 test "groups keep their closed places, which aren't room even once they're released" {
   var tree = racks([("r1/a", 4), ("r1/b", 4), ("r2/c", 6)])
@@ -8,7 +8,7 @@ test "groups keep their closed places, which aren't room even once they're relea
   expect tree.close(["r1", "a"]) == ["high", "low"]
   expect places_of(tree, "low") == "r1/a#0" and places_of(tree, "high") == "r1/a#1 r1/b#0"
   expect tree.room(["r1", "a"]) == 0 and tree.room(["r1"]) == 3 and tree.room([]) == 9
-  expect seat(edit tree, group("new", 2, spread: :within("host"))) == "r1/b#1 r1/b#2"
+  expect seat(edit tree, request_for("new", 2, spread: :within("host"))) == "r1/b#1 r1/b#2"
 
   tree.release("low")
   expect tree.room(["r1", "a"]) == 0
@@ -41,13 +41,13 @@ test "closing the empty path closes what's added later, until that very path is 
   tree.close([])
   tree.add(["r2", "b"], 3)
   expect tree.closed_locations() == [[]]
-  expect tree.place(group("job", 2)) == :no_room
+  expect tree.place(request_for("job", 2)) == :no_room
 
   tree.reopen(["r2"])
   expect tree.room([]) == 0
 
   tree.reopen([])
-  expect seat(edit tree, group("job", 2)) == "r2/b#0 r2/b#1"
+  expect seat(edit tree, request_for("job", 2)) == "r2/b#0 r2/b#1"
 }
 
 test "closing names the groups there by higher priority, then larger, then older" {
@@ -73,8 +73,8 @@ test "a leaving group makes room only by its open places" {
   put(edit tree, "mid", "r1/b#1 r2/c#1", priority: 2)
   tree.close(["r1", "a"])
 
-  expect tree.place(group("new", 2, 5, :within("host"))) == :would_displace(["mid", "wide"])
-  expect tree.place(group("new", 3, 5, :within("rack"))) == :no_room
+  expect tree.place(request_for("new", 2, 5, :within("host"))) == :would_displace(["mid", "wide"])
+  expect tree.place(request_for("new", 3, 5, :within("rack"))) == :no_room
 }
 
 test "a leaving group's members on closed places count as lost" {
@@ -83,20 +83,20 @@ test "a leaving group's members on closed places count as lost" {
   put(edit tree, "two", "r2/c#0 r2/c#1")
   tree.close(["r1", "a"])
 
-  expect tree.place(group("new", 1, 5, :within("host"))) == :would_displace(["two"])
+  expect tree.place(request_for("new", 1, 5, :within("host"))) == :would_displace(["two"])
 }
 
 test "closed places make a branch no less snug" {
   var tree = racks([("r1/a", 2), ("r1/b", 2), ("r2/c", 2), ("r2/d", 1), ("r2/e", 2)])
   tree.close(["r2", "e"])
-  expect seat(edit tree, group("new", 3)) == "r2/c#0 r2/c#1 r2/d#0"
+  expect seat(edit tree, request_for("new", 3)) == "r2/c#0 r2/c#1 r2/d#0"
 }
 
 test "a location that's closed while it has no places gets closed ones" {
   var tree = racks([("r1/a", 2)])
   tree.close(["r1"])
   tree.add(["r1"], Size.largest() - 2)
-  expect tree.place(group("new", 1)) == :no_room
+  expect tree.place(request_for("new", 1)) == :no_room
 
   tree.reopen(["r1"])
   expect tree.room([]) == Size.largest()

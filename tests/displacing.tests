@@ -1,25 +1,25 @@
 import placement { Group, Tree }
-import ./helpers { at, group, put, racks, seat }
+import ./helpers { at, put, racks, request_for, seat }
 
 // Fills hosts in order, each with groups that are given by name, size and priority.
 fn full_hosts(hosts: [List<(Text, Int, Int)>]) -> Tree {
   var tree = racks([])
   for host, groups in hosts {
     tree.add(["r1", "h{host}"], groups.sum(((_, size, _)) => size))
-    for (name, size, priority) in groups { seat(edit tree, group(name, size, priority)) }
+    for (name, size, priority) in groups { seat(edit tree, request_for(name, size, priority)) }
   }
 
   tree
 }
 
 fn leavers(edit tree: Tree, size: Int) -> List<Text> {
-  :would_displace(names) = tree.place(group("new", size, 5, :within("host"))) else return []
+  :would_displace(names) = tree.place(request_for("new", size, 5, :within("host"))) else return []
   names
 }
 
 test "a proposal changes nothing, and the group fits once it's followed" {
   var tree = full_hosts([[("low", 2, 1), ("high", 2, 7)]])
-  request = group("new", 2, priority: 5)
+  request = request_for("new", 2, priority: 5)
   expect tree.place(request) == :would_displace(["low"])
   expect tree.place(request) == :would_displace(["low"])
   expect tree.room([]) == 0
@@ -30,21 +30,21 @@ test "a proposal changes nothing, and the group fits once it's followed" {
 
 test "an equal or higher priority is never displaced" {
   var tree = full_hosts([[("low", 1, 4), ("equal", 1, 5), ("high", 1, 6)]])
-  expect tree.place(group("new", 2, priority: 5)) == :no_room
+  expect tree.place(request_for("new", 2, priority: 5)) == :no_room
 }
 
 test "priorities can be any Int" {
   var tree = full_hosts([[("least", 1, Int.min_value()), ("next", 1, Int.min_value() + 1)]])
-  expect tree.place(group("new", 1, Int.max_value())) == :would_displace(["least"])
-  expect tree.place(group("new", 1, Int.min_value())) == :no_room
-  expect tree.place(group("new", Int.max_value(), Int.max_value())) == :no_room
+  expect tree.place(request_for("new", 1, Int.max_value())) == :would_displace(["least"])
+  expect tree.place(request_for("new", 1, Int.min_value())) == :no_room
+  expect tree.place(request_for("new", Int.max_value(), Int.max_value())) == :no_room
 }
 
 test "nobody is displaced just to get a tighter branch" {
   var tree = racks([("r1/a", 3), ("r1/b", 1)])
-  seat(edit tree, group("low", 2))
-  expect tree.place(group("new", 2, 9, :within("host"))) == :would_displace(["low"])
-  expect seat(edit tree, group("new", 2, 9, :within("rack"))) == "r1/a#2 r1/b#0"
+  seat(edit tree, request_for("low", 2))
+  expect tree.place(request_for("new", 2, 9, :within("host"))) == :would_displace(["low"])
+  expect seat(edit tree, request_for("new", 2, 9, :within("rack"))) == "r1/a#2 r1/b#0"
 }
 
 test "several unimportant groups leave before one that's more important" {
@@ -65,9 +65,9 @@ test "then the one that loses the fewest groups, and then the first" {
 
 test "a group's members in other branches count as lost" {
   var tree = racks([("r1/a", 2), ("r1/b", 2)])
-  seat(edit tree, group("wide", 4))
+  seat(edit tree, request_for("wide", 4))
   tree.add(["r2", "a"], 3)
-  seat(edit tree, group("narrow", 3))
+  seat(edit tree, request_for("narrow", 3))
   expect leavers(edit tree, 2) == ["narrow"]
 }
 
@@ -149,7 +149,7 @@ test "branches are compared after one group has replaced a list" {
 // each of those fills another host.
 fn big_among_wide(big_priority: Int, count: Int) -> Tree {
   var tree = racks([("r1/a", 100 + count)])
-  seat(edit tree, group("big", 100, big_priority))
+  seat(edit tree, request_for("big", 100, big_priority))
   for wide in 0..count {
     tree.add(["r1", "h{wide}"], 98)
     places = [at("r1/a", 100 + wide)] + List.filled_by(98, number => at("r1/h{wide}", number))

@@ -3,12 +3,12 @@
 import placement { Group, Request, Spread, Tree }
 import random
 import /demo/failed_host { Losses, recover }
-import ./helpers { group, path_of, places_of, put, racks }
+import ./helpers { path_of, places_of, put, racks, request_for }
 
 // Recovers from the death of these hosts, in a tree where every group's spread is a rack.
 fn lose(edit tree: Tree, hosts: [Text]) -> Losses {
   requests = Map.of(tree.groups(), held => {
-    (held.name, group(held.name, held.places.size, held.priority, :within("rack")))
+    (held.name, request_for(held.name, held.places.size, held.priority, :within("rack")))
   })
 
   recover(edit tree, hosts.map(host => path_of(host)), requests, (_, _) => {})
@@ -144,7 +144,8 @@ test "any outage is seen through, and no running group stops while a down one ho
     var tree = Tree.new(["rack", "host"]), requests = Map<Text, Request>()
     for host in hosts { tree.add(host, 1 + rng.below(5)) }
     for count in 0..4 + rng.below(12) {
-      request = group("job {count}", 1 + rng.below(6), rng.below(4), rng.choice(spreads) else never)
+      request =
+        request_for("job {count}", 1 + rng.below(6), rng.below(4), rng.choice(spreads) else never)
       if tree.place(request) is :placed(_) { requests[request.name] = request }
     }
 

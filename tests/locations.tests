@@ -1,5 +1,5 @@
 import placement { Tree }
-import ./helpers { group, racks, seat }
+import ./helpers { racks, request_for, seat }
 
 test "a branch has the room of everything inside it" {
   var tree = Tree.new(["floor", "room"])
@@ -53,8 +53,8 @@ test "a location can seat exactly as many as it was given" (places: Places, neig
   var tree = racks([("r1/a", places), ("r1/b", neighbor)])
   expect tree.room(["r1", "a"]) == places and tree.room(["r1", "b"]) == neighbor
 
-  seat(edit tree, group("all", places + neighbor))
-  expect tree.place(group("one more", 1)) == :no_room
+  seat(edit tree, request_for("all", places + neighbor))
+  expect tree.place(request_for("one more", 1)) == :no_room
 }
 
 test "a location of any size has all its places" {

@@ -1,11 +1,10 @@
 import placement { Spread, Tree }
-import ./helpers { places_of, put, racks, shown }
+import ./helpers { places_of, put, racks, where_placed }
 
-// Moves a group that has to fit, and returns its branch and places, as in "r1: r1/a#0 r1/b#0".
+// Moves a group that has to fit.
 fn moved(edit tree: Tree, name: Str, spread: Spread = :anywhere) -> Text {
-  :placed(placement) = tree.move(name, spread) else panic("{name} wasn't moved")
-  expect places_of(tree, name) == shown(placement.places)
-  "{placement.branch.join("/")}: {shown(placement.places)}"
+  outcome = tree.move(name, spread)
+  where_placed(tree, name, outcome)
 }
 
 test "members on open places stay, though another rack would be an exact fit" {

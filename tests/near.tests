@@ -1,23 +1,17 @@
 import placement { Request, Tree }
-import ./helpers { group, path_of, places_of, put, racks, seat, shown }
+import ./helpers { path_of, places_of, put, racks, request_for, seat, tree_of, where_placed }
 
-// Tries a request that has to fit on a copy of the tree. Returns its branch and places, as in
-// "r1: r1/a#0 r1/b#0".
+// Tries a request that has to fit on a copy of the tree.
 fn tried(tree: Tree, request: Request, near: [Text]) -> Text {
   var trial = copy tree
-  :placed(placement) = trial.place(request, near) else panic("{request.name} wasn't placed")
-  expect places_of(trial, request.name) == shown(placement.places)
-  "{placement.branch.join("/")}: {shown(placement.places)}"
+  outcome = trial.place(request, near)
+  where_placed(trial, request.name, outcome)
 }
 
-fn zones(locations: [(Text, Int)]) -> Tree {
-  var tree = Tree.new(["zone", "rack", "host"])
-  for (path, places) in locations { tree.add(path_of(path), places) }
-  tree
-}
+fn zones(locations: [(Text, Int)]) -> Tree { tree_of(["zone", "rack", "host"], locations) }
 
 fn pair(name: Str = "job", priority: Int = 0) -> Request {
-  group(name, 2, priority, :within("host"))
+  request_for(name, 2, priority, :within("host"))
 }
 
 test "a near host beats a snugger one further off" {
@@ -28,20 +22,20 @@ test "a near host beats a snugger one further off" {
 
 test "a group gets the snuggest branch in the first location around that has room" {
   tree = racks([("r1/a", 1), ("r1/b", 4), ("r1/c", 3), ("r2/d", 2)])
-  expect tried(tree, group("job", 2), ["r1", "a"]) == "r1/c: r1/c#0 r1/c#1"
-  expect tried(tree, group("job", 2), ["r1"]) == "r1/c: r1/c#0 r1/c#1"
-  expect tried(tree, group("job", 2), []) == "r2/d: r2/d#0 r2/d#1"
+  expect tried(tree, request_for("job", 2), ["r1", "a"]) == "r1/c: r1/c#0 r1/c#1"
+  expect tried(tree, request_for("job", 2), ["r1"]) == "r1/c: r1/c#0 r1/c#1"
+  expect tried(tree, request_for("job", 2), []) == "r2/d: r2/d#0 r2/d#1"
 }
 
 test "a near rack beats an exact fit, and is divided as usual" {
   var tree = racks([("r1/a", 2), ("r1/b", 3), ("r2/c", 2), ("r2/d", 2)])
-  expect tried(tree, group("job", 4), ["r1", "a"]) == "r1: r1/b#0 r1/b#1 r1/b#2 r1/a#0"
-  expect tree.place(group("job", 4, spread: :within("host")), near: ["r1", "a"]) == :no_room
+  expect tried(tree, request_for("job", 4), ["r1", "a"]) == "r1: r1/b#0 r1/b#1 r1/b#2 r1/a#0"
+  expect tree.place(request_for("job", 4, spread: :within("host")), near: ["r1", "a"]) == :no_room
 }
 
 test "a wish has no say in how a group is divided" {
   tree = racks([("r1/a", 2), ("r2/b", 3), ("r3/c", 2)])
-  expect tried(tree, group("job", 5), ["r3", "c"]) == ": r2/b#0 r2/b#1 r2/b#2 r1/a#0 r1/a#1"
+  expect tried(tree, request_for("job", 5), ["r3", "c"]) == ": r2/b#0 r2/b#1 r2/b#2 r1/a#0 r1/a#1"
 }
 
 test "I may name a closed location, but its places aren't room" {
@@ -72,15 +66,16 @@ test "a location whose room isn't within the spread is passed over" {
 
 test "an unknown location fails even if the group wouldn't fit, but other faults come first" {
   var tree = racks([("r1/a", 1), ("r1/b", 1), ("r2/c", 3), ("r3/d", 2)])
-  request = group("job", each(2, 50), spread: :within("host"))
+  request = request_for("job", each(2, 50), spread: :within("host"))
   unknown = path_of(each("r9", "r1/c", "r1/a/x"))
   expect tree.place(request, near: unknown) fails :unknown_location(unknown)
   expect tree.groups().is_empty() and tree.room([]) == 7
 
-  expect tree.place(group("job", 0), near: unknown) fails :no_members("job")
-  expect tree.place(group("job", 2, spread: :within("row")), near: unknown) fails :unknown_level(
-    "row"
-  )
+  expect tree.place(request_for("job", 0), near: unknown) fails :no_members("job")
+  expect tree.place(
+    request_for("job", 2, spread: :within("row")),
+    near: unknown,
+  ) fails :unknown_level("row")
   seat(edit tree, pair())
   expect tree.place(request, near: unknown) fails :duplicate_group("job")
 }
@@ -97,7 +92,7 @@ test "a move doesn't remember the wish" {
 
 test "a group isn't spread over a near rack when one host could hold it" {
   var tree = zones([("z1/r1/a", 2), ("z1/r1/b", 2), ("z2/r3/d", 4)])
-  request = group("job", 4, spread: each(:anywhere, :within("rack")))
+  request = request_for("job", 4, spread: each(:anywhere, :within("rack")))
   expect tried(tree, request, ["z1", "r1", "a"]).starts_with("z2/r3/d: ")
 
   // The wish still chooses among the hosts.
@@ -109,10 +104,8 @@ test "a floor's loose desks lose to a far room, unless they have a room of their
   (desks, expected) =
     each(("hq/f1", "annex/f9/store: annex/f9/store#0"), ("hq/f1/open", "hq/f1/open: hq/f1/open#0"))
 
-  var tree = Tree.new(["building", "floor", "room"])
-  tree.add(path_of(desks), 50)
-  tree.add(["annex", "f9", "store"], 1)
-  expect tried(tree, group("person", 1), ["hq", "f1"]) == expected
+  tree = tree_of(["building", "floor", "room"], [(desks, 50), ("annex/f9/store", 1)])
+  expect tried(tree, request_for("person", 1), ["hq", "f1"]) == expected
 }
 
 test "of equally near and snug hosts, the one added first is chosen, whatever its rack" {

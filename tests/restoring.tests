@@ -1,9 +1,9 @@
 import placement { Group }
-import ./helpers { at, group, put, racks, seat }
+import ./helpers { at, put, racks, request_for, seat }
 
 test "groups can be looked up, and are listed oldest first" {
   var tree = racks([("r1/a", 4)])
-  for name in ["c", "b", "d", "a"] { seat(edit tree, group(name, 1, priority: 3)) }
+  for name in ["c", "b", "d", "a"] { seat(edit tree, request_for(name, 1, priority: 3)) }
   tree.release("c")
 
   expect tree.group("b") == Group { name: "b", priority: 3, places: [at("r1/a", 1)] }
@@ -17,14 +17,14 @@ test "a restored group holds its places until it's displaced" {
   tree.restore(running)
 
   expect tree.group("running") == running
-  expect tree.place(group("large", 3, priority: 2)) == :would_displace(["running"])
-  expect seat(edit tree, group("small", 2)) == "r1/a#0 r1/a#2"
+  expect tree.place(request_for("large", 3, priority: 2)) == :would_displace(["running"])
+  expect seat(edit tree, request_for("small", 2)) == "r1/a#0 r1/a#2"
 }
 
 test "a restored group counts as new" {
   var tree = racks([("r1/a", 2)])
-  for name in ["x", "y"] { seat(edit tree, group(name, 1, priority: 1)) }
-  request = group("new", 1, priority: 5)
+  for name in ["x", "y"] { seat(edit tree, request_for(name, 1, priority: 1)) }
+  request = request_for("new", 1, priority: 5)
   expect tree.place(request) == :would_displace(["y"])
 
   tree.release("x")
@@ -47,12 +47,12 @@ test "a restart can close its locations before it restores the groups that are o
   expect restarted.closed_locations() == tree.closed_locations() and restarted.room([]) == 1
 
   restarted.reopen(["r1", "a"])
-  expect seat(edit restarted, group("new", 2)) == "r1/a#0 r1/a#2"
+  expect seat(edit restarted, request_for("new", 2)) == "r1/a#0 r1/a#2"
 }
 
 test "a group with one bad place gets none of them" {
   var tree = racks([("r1/a", 3)])
-  seat(edit tree, group("first", 1))
+  seat(edit tree, request_for("first", 1))
   good = at("r1/a", 1)
 
   missing = each(at("r1/a", 3), at("r1/a", -1), at("r1", 0), at("r9/a", 0))
@@ -77,14 +77,14 @@ test "a group with one bad place gets none of them" {
 test "the last place of a huge location can be restored" {
   var tree = racks([("r1/a", Size.largest())])
   tree.restore(Group { name: "last", priority: 0, places: [at("r1/a", Size.largest() - 1)] })
-  expect seat(edit tree, group("first", 1)) == "r1/a#0"
+  expect seat(edit tree, request_for("first", 1)) == "r1/a#0"
 }
 
 test "a tree with the most places that it can count still displaces and releases" {
   var tree = racks([("r1/a", Size.largest() - 1), ("r2/a", 1)])
   tree.restore(Group { name: "low", priority: 0, places: [at("r1/a", 7), at("r2/a", 0)] })
-  expect tree.place(group("all", Size.largest(), priority: 1)) == :would_displace(["low"])
-  expect tree.place(group("all", Size.largest(), 1, :within("rack"))) == :no_room
+  expect tree.place(request_for("all", Size.largest(), priority: 1)) == :would_displace(["low"])
+  expect tree.place(request_for("all", Size.largest(), 1, :within("rack"))) == :no_room
 
   tree.release("low")
   expect tree.room([]) == Size.largest()

@@ -3,18 +3,18 @@
 
 import placement { Group }
 import random
-import ./helpers { at, group, racks, seat, shown }
+import ./helpers { at, racks, request_for, seat, shown }
 
 const crowd = 150_000
 
 test "the first place of a crowded location can change hands again and again" {
   var tree = racks([("r1/a", crowd + 1)])
-  seat(edit tree, group("visitor", 1))
-  seat(edit tree, group("crowd", crowd))
+  seat(edit tree, request_for("visitor", 1))
+  seat(edit tree, request_for("crowd", crowd))
 
   for _ in 0..crowd {
     tree.release("visitor")
-    expect seat(edit tree, group("visitor", 1)) == "r1/a#0"
+    expect seat(edit tree, request_for("visitor", 1)) == "r1/a#0"
   }
 }
 
@@ -47,7 +47,7 @@ test "any comings and goings in a crowded location are quick, and get the lowest
     if is_restored {
       tree.restore(visitor)
     } else {
-      expect seat(edit tree, group(name, places.size)) == shown(places)
+      expect seat(edit tree, request_for(name, places.size)) == shown(places)
     }
 
     visitors.push(visitor)

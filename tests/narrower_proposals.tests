@@ -2,7 +2,7 @@
 
 import placement { Request, Tree }
 import random
-import ./helpers { group, path_of, put, racks, seat }
+import ./helpers { path_of, put, racks, request_for, seat }
 
 // Expects this proposal and follows it. Returns the path of the branch that the group then gets.
 fn follow(edit tree: Tree, request: Request, names: List<Text>) -> Text {
@@ -24,12 +24,12 @@ fn pair_and_singles(pair_priority: Int) -> Tree {
 
 test "a request that may go anywhere clears one host, if that loses no more members" {
   var tree = pair_and_singles(pair_priority: 1)
-  expect follow(edit tree, group("new", 2, 5), ["pair"]) == "r1/a"
+  expect follow(edit tree, request_for("new", 2, 5), ["pair"]) == "r1/a"
 }
 
 test "it clears the first of the hosts that have the lowest priority" {
   var tree = pair_and_singles(pair_priority: 2)
-  expect follow(edit tree, group("new", 2, 5), ["s1", "s3"]) == "r1/b"
+  expect follow(edit tree, request_for("new", 2, 5), ["s1", "s3"]) == "r1/b"
 }
 
 test "a narrower branch isn't worth one more member" {
@@ -37,8 +37,8 @@ test "a narrower branch isn't worth one more member" {
   for name in ["s3", "s4"] { tree.release(name) }
 
   var other = copy tree
-  expect follow(edit tree, group("new", 3, 5), ["s2"]) == ""
-  expect seat(edit other, group("new", 2, 5)) == "r1/b#1 r2/c#1"
+  expect follow(edit tree, request_for("new", 3, 5), ["s2"]) == ""
+  expect seat(edit other, request_for("new", 2, 5)) == "r1/b#1 r2/c#1"
 }
 
 test "nor a higher priority" {
@@ -46,7 +46,7 @@ test "nor a higher priority" {
   put(edit tree, "pair", "r1/a#0 r1/a#1", priority: 2)
   put(edit tree, "s1", "r1/b#0")
   put(edit tree, "s2", "r1/c#0")
-  expect follow(edit tree, group("new", 2, 5), ["s1", "s2"]) == "r1"
+  expect follow(edit tree, request_for("new", 2, 5), ["s1", "s2"]) == "r1"
 }
 
 test "but it's worth more groups" {
@@ -54,13 +54,13 @@ test "but it's worth more groups" {
   put(edit tree, "pair", "r1/a#0 r1/b#0")
   put(edit tree, "s1", "r2/c#0")
   put(edit tree, "s2", "r2/c#1")
-  expect follow(edit tree, group("new", 2, 5, :within("rack")), ["s1", "s2"]) == "r2/c"
+  expect follow(edit tree, request_for("new", 2, 5, :within("rack")), ["s1", "s2"]) == "r2/c"
 }
 
 test "a request within a rack clears one host, and not a place on each of two" {
   var tree = racks([("r1/a", 2), ("r1/b", 2)])
   for age, place in ["r1/a#0", "r1/b#0", "r1/a#1", "r1/b#1"] { put(edit tree, "s{age}", place) }
-  expect follow(edit tree, group("new", 2, 5, :within("rack")), ["s0", "s2"]) == "r1/a"
+  expect follow(edit tree, request_for("new", 2, 5, :within("rack")), ["s0", "s2"]) == "r1/a"
 }
 
 test "a group on the narrower branch's list stays if the rest make room within the spread" {
@@ -69,7 +69,7 @@ test "a group on the narrower branch's list stays if the rest make room within t
   put(edit tree, "g1", "r1/b#0 r2/c#0")
   put(edit tree, "g2", "r1/a#0 r1/a#2 r1/a#4 r2/c#1")
   put(edit tree, "g3", "r1/a#1", priority: 2)
-  expect follow(edit tree, group("new", 5, 5, :within("rack")), ["g0", "g2"]) == "r1"
+  expect follow(edit tree, request_for("new", 5, 5, :within("rack")), ["g0", "g2"]) == "r1"
 }
 
 // Returns a full tree. Each group is given with how many members it has in each location.
@@ -103,12 +103,12 @@ test "lists are compared before their groups get a last chance to stay" {
   ])
 
   // The list of r1 loses 20 members. Then "e" stays, since the other 19 make room in r2.
-  request = group("new", 10, 5, :within("rack"))
+  request = request_for("new", 10, 5, :within("rack"))
   expect tree.place(request) == :would_displace(["a", "d"])
 
   // A host whose list loses 20 ties with r1, so it's chosen.
   tree.add(["r3", "h"], 20)
-  seat(edit tree, group("twenty", 20, priority: 1))
+  seat(edit tree, request_for("twenty", 20, priority: 1))
   expect tree.place(request) == :would_displace(["twenty"])
 }
 
@@ -117,10 +117,10 @@ test "on 8 full racks, a request for 32 anywhere is proposed the same as one wit
   for host in 0..64 { tree.add(["r{host / 8}", "h{host}"], 8) }
   while tree.room([]) > 0 {
     size = min(1 + rng.below(8), tree.room([]))
-    seat(edit tree, group("job {tree.room([])}", size, priority: 1))
+    seat(edit tree, request_for("job {tree.room([])}", size, priority: 1))
   }
 
   :would_displace(names) =
-    tree.place(group("new", 32, 5, :within("rack"))) else panic("no proposal")
-  expect follow(edit tree, group("new", 32, 5), names) != ""
+    tree.place(request_for("new", 32, 5, :within("rack"))) else panic("no proposal")
+  expect follow(edit tree, request_for("new", 32, 5), names) != ""
 }
