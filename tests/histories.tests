@@ -53,80 +53,90 @@ test "any steps keep the rules" (hosts: [Capacity; 8], steps: List<Step>) {
   }
 }
 
-test "a tree that stays crowded for a long time keeps the rules" {
-  var rng = random.new(each(0..10)), both = Both { tree: Tree.new(levels) }
-  for _ in 0..16 {
-    path = List.filled_by(if rng.below(8) == 0 { 2 } else { 3 }, depth => "{rng.below(2 + depth)}")
-    both.add(path, 1 + rng.below(6))
-  }
+type Action = release | restore | close | reopen | move | place | place_near
 
-  for _ in 0..300 {
-    groups = both.model.groups
-    match rng.below(10) {
-      0 | 1 | 2 => if rng.choice(groups) is some(group) { both.release(group.name) }
-      3 => both.restore(List.filled_by(2, _ => u8(rng.below(256))), rng.below(6))
-      else =>
-        both.place(1 + rng.below(1 + rng.below(14)), rng.below(6), rng.below(4), rng.below(2) == 0)
+// How a long history is drawn.
+data History {
+  steps: Int,
+  weights: List<(Action, Int)>,  // How likely each action is, compared with the others.
+  largest_group: Int,
+  // If the tree grows, it gets a location on each of this many first steps, and on every 50th.
+  growing_steps: Int? = none,
+  left_closed: Int = 0,  // Nothing is reopened unless more locations than this are closed.
+}
+
+fn run(edit both: Both, edit rng: random.Rng, history: History) {
+  actions = history.weights.flat_map(((action, weight)) => List.filled(weight, action))
+  for step in 0..history.steps {
+    if history.growing_steps is some(first_steps) and (step < first_steps or step % 50 == 0) {
+      depth = if rng.below(8) == 0 { rng.below(3) } else { 3 }
+      add_random_location(edit both, edit rng, depth)
+    }
+
+    model = both.model
+    action = rng.choice(actions) else never
+    match action {
+      :release => if rng.choice(model.groups) is some(group) { both.release(group.name) }
+      :restore => both.restore(List.filled_by(2, _ => u8(rng.below(256))), rng.below(6))
+      :close => both.close(rng.choice(model.paths) else never)
+      :reopen => if model.closed.size > history.left_closed {
+        both.reopen(rng.choice(model.closed) else never)
+      }
+      :move => if not model.groups.is_empty() {
+        both.move(rng.below(model.groups.size), rng.below(4), rng.below(2) == 0)
+      }
+      :place | :place_near => {
+        near = if action is :place_near { rng.choice(model.paths) else never } else { List<Text>() }
+        size = 1 + rng.below(1 + rng.below(history.largest_group))
+        both.place(size, rng.below(6), rng.below(4), rng.below(2) == 0, near)
+      }
     }
 
     both.check_state()
   }
+}
+
+fn add_random_location(edit both: Both, edit rng: random.Rng, depth: Int) {
+  both.add(List.filled_by(depth, level => "{rng.below(2 + level)}"), 1 + rng.below(6))
+}
+
+test "a tree that stays crowded for a long time keeps the rules" {
+  var rng = random.new(each(0..10)), both = Both { tree: Tree.new(levels) }
+  for _ in 0..16 {
+    depth = if rng.below(8) == 0 { 2 } else { 3 }
+    add_random_location(edit both, edit rng, depth)
+  }
+
+  run(edit both, edit rng, History {
+    steps: 300,
+    weights: [(:release, 3), (:restore, 1), (:place, 6)],
+    largest_group: 14,
+  })
 
   expect both.proposals >= 20
 }
 
 test "a crowded tree whose locations close and whose groups move keeps the rules" {
   var rng = random.new(each(0..10)), both = Both { tree: Tree.new(levels) }
-  for step in 0..600 {
-    if step < 12 or step % 50 == 0 {
-      depth = if rng.below(8) == 0 { rng.below(3) } else { 3 }
-      both.add(List.filled_by(depth, level => "{rng.below(2 + level)}"), 1 + rng.below(6))
-    }
-
-    model = both.model
-    match rng.below(18) {
-      0 | 1 => if rng.choice(model.groups) is some(group) { both.release(group.name) }
-      2 => both.restore(List.filled_by(2, _ => u8(rng.below(256))), rng.below(6))
-      3 => both.close(rng.choice(model.paths) else never)
-      4 | 5 => if model.closed.size > 1 { both.reopen(rng.choice(model.closed) else never) }
-      6..=11 => if not model.groups.is_empty() {
-        both.move(rng.below(model.groups.size), rng.below(4), rng.below(2) == 0)
-      }
-      else =>
-        both.place(1 + rng.below(1 + rng.below(10)), rng.below(6), rng.below(4), rng.below(2) == 0)
-    }
-
-    both.check_state()
-  }
+  run(edit both, edit rng, History {
+    steps: 600,
+    weights: [(:release, 2), (:restore, 1), (:close, 1), (:reopen, 2), (:move, 6), (:place, 6)],
+    largest_group: 10,
+    growing_steps: 12,
+    left_closed: 1,
+  })
 
   expect both.proposals >= 10 and both.moves >= 10 and both.move_proposals >= 3
 }
 
 test "a busy tree whose groups wish to be near its locations keeps the rules" {
   var rng = random.new(each(0..10)), both = Both { tree: Tree.new(levels) }
-  for step in 0..400 {
-    if step < 20 or step % 50 == 0 {
-      depth = if rng.below(8) == 0 { rng.below(3) } else { 3 }
-      both.add(List.filled_by(depth, level => "{rng.below(2 + level)}"), 1 + rng.below(6))
-    }
-
-    model = both.model
-    path = rng.choice(model.paths) else never
-    match rng.below(18) {
-      0..=4 => if rng.choice(model.groups) is some(group) { both.release(group.name) }
-      5 => both.close(path)
-      6 | 7 => if rng.choice(model.closed) is some(closed) { both.reopen(closed) }
-      8 => if not model.groups.is_empty() {
-        both.move(rng.below(model.groups.size), rng.below(4), rng.below(2) == 0)
-      }
-      else => {
-        size = 1 + rng.below(1 + rng.below(16))
-        both.place(size, rng.below(6), rng.below(4), rng.below(2) == 0, near: path)
-      }
-    }
-
-    both.check_state()
-  }
+  run(edit both, edit rng, History {
+    steps: 400,
+    weights: [(:release, 5), (:close, 1), (:reopen, 2), (:move, 1), (:place_near, 9)],
+    largest_group: 16,
+    growing_steps: 20,
+  })
 
   expect both.swayed >= 20 and both.proposals >= 5
 }
@@ -162,7 +172,7 @@ test "a tree that's full of scattered groups gets the model's proposals" {
   expect both.proposals >= 10
 }
 
-// The other trees have at most four parts in a branch.
+// Two racks share 24 hosts of mixed sizes, so a group is divided among many parts below the root.
 test "a branch with many parts is divided as the model divides it" {
   var rng = random.new(each(0..10)), both = Both { tree: Tree.new(levels) }
   for host in 0..24 { both.add(["zone", "{rng.below(2)}", "{host}"], rng.below(9)) }
