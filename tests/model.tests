@@ -84,32 +84,24 @@ pub fn Model.check_placement(self, request: Request, near: [Text], placement: Pl
   expect level.get(placement.branch) == level.values().filter(room => room >= request.size).min()
 }
 
-// The one placement that NOTES.md allows, for a request that fits.
+// The one placement that the rules allow, for a request that fits.
 pub fn Model.placement(self, request: Request, near: [Text]) -> Placement {
   free = @free()
   roomy = @paths.filter(path => {
     path.size >= depth_of(request.spread) and inside(free, path).size >= request.size
   })
 
-  // The search's answer stands unless it breaks rule 3.
-  var branch = search_outward(free, roomy, near)
-  narrowest = roomy.map(path => path.size).max() else never
-  if branch.size < narrowest {
-    branch = search_outward(free, roomy.filter(path => path.size == narrowest), near)
-  }
-
+  // The narrowest level comes first, then the nearest, then the snuggest, then the first added.
+  branch =
+    roomy.min_by(path => (-path.size, -nearness(path, near), inside(free, path).size)) else never
   Placement { branch, places: @divide(free, branch, request.size) }
 }
 
-// Goes out from `near` to the first location that has any of the branches. Returns the narrowest
-// one there, and then the snuggest.
-fn search_outward(free: [Place], branches: [List<Text>], near: [Text]) -> List<Text> {
-  for names in reverse 0..=near.size {
-    there = branches.filter(path => path.starts_with(near[..names]))
-    if there.min_by(path => (-path.size, inside(free, path).size)) is some(best) { return best }
-  }
-
-  panic("no branch has room")
+// How many of the names in `near` the path starts with.
+fn nearness(path: [Text], near: [Text]) -> Int {
+  var names = near.size
+  while not path.starts_with(near[..names]) { names -= 1 }
+  names
 }
 
 // The places that `count` members get in a branch.
@@ -130,7 +122,7 @@ fn Model.divide(self, free: [Place], branch: [Text], count: Int) -> List<Place> 
   places
 }
 
-// The one placement that NOTES.md allows for a move, or none if no branch can hold the group.
+// The one placement that the rules allow for a move, or none if no branch can hold the group.
 pub fn Model.destination(self, group: Group, spread: Spread) -> Placement? {
   free = @free()
   own = @open(group.places)
