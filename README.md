@@ -1,10 +1,21 @@
 # placement
 
-A Stet package that places all members of a group in the tightest branch of a capacity tree, or
-none of them, and proposes lower-priority groups to displace. It suits processes that want one rack,
-or a team that wants desks on one floor.
+This Stet package finds places for a group whose members should be close together, such as processes
+that want one rack, or a team that wants desks on one floor. You describe nested locations and how
+many places each has, and then make a request for each group. The package places the whole group as
+tightly as it can, or places none of it. If the group would fit once some less important ones left,
+it tells you which. It only keeps the books, so starting and stopping the work is up to you.
 
-Add it to your project with `stet add PATH/TO/THIS/FOLDER local/placement`, and then:
+## Getting started
+Create a program, and add this package to it:
+
+```sh
+stet new scheduler tool empty
+cd scheduler
+stet add PATH/TO/THIS/FOLDER local/placement
+```
+
+Put this in src/main.stet:
 
 ```stet
 import local/placement { Request, Tree }
@@ -28,57 +39,55 @@ fn main() {
   }
 }
 ```
+
+Then `stet run` prints:
+
 ```text
 batch is in r1/b
 train fits if batch leaves
 giant doesn't fit
 ```
 
-A proposal changes nothing. To act on it, stop the groups that it names, `release` each, and `place`
-the request again. demo/main.stet does that: run it with `stet run demo/main.stet`.
+A *branch* is a location and all that's inside it, and its *room* is its free places that aren't
+closed. A request's *spread* is the widest level that it accepts, and a higher *priority* is more
+important. `place` takes the narrowest level on which some branch has room for the whole group.
+There it takes the *snuggest* branch, which is the one with the least room that's enough. So `batch`
+gets host b, and leaves the larger hosts for larger groups.
 
+## The calls
 | Call | What it does |
 |-|-|
 | `Tree.new(levels)` | Makes a tree with no places. |
-| `add(path, places)` | Gives a location its places, numbered from 0. You can add locations at any time. A shorter path is for places that are in no narrower location, such as desks that are on a floor but in no room. |
-| `place(request)` | Takes a place for each member, in the branch with the least room that holds them all, on the narrowest level that has one. Otherwise it returns a proposal, or `:no_room`. A higher priority is more important. |
-| `place(request, near: path)` | The same, but on that level it takes the branch that's nearest to the location at `path`, and only then the one with the least room. |
+| `add(path, places)` | Gives a location its places, numbered from 0. That fails if it already has some, but you can add other locations at any time. A shorter path is for places that are in no narrower location, such as desks that are on a floor but in no room. |
+| `place(request)` | Takes a place for each member. If the group doesn't fit, it returns a proposal, or `:no_room`. |
+| `place(request, near: path)` | Does the same, but on the narrowest level it takes the branch that's nearest to the location at `path`, and only then the snuggest. |
 | `release(name)` | Frees a group's places. |
 | `room(path)` | Counts the free places in a branch that aren't closed. `[]` is the whole tree. |
 | `group(name)`, `groups()` | Return groups with their priorities and places. |
-| `restore(group)` | Gives a group exactly the places that it lists, even closed ones. Use it to fill a new tree, or after a restart, once you've closed what was closed. |
+| `move(name, spread)` | Gets a placed group onto open places. If it can't, it changes nothing, and returns a proposal, or `:no_room`. |
 | `close(path)` | Takes a branch out of use, with any places that you add to it later. Groups keep the places that they have. Returns the names of those with a place there, by higher priority, then larger, then older. |
 | `reopen(path)` | Undoes the closing of just that path. A host that you closed stays closed when its rack reopens. |
-| `closed_locations()` | Returns the paths that are themselves closed, so that you can close them again after a restart. |
-| `move(name, spread)` | Gets a placed group onto open places, on the narrowest level that can hold it, in the branch where it has the most already. Otherwise it changes nothing, and returns a proposal, or `:no_room`. |
+| `closed_locations()` | Returns the paths that are themselves closed. |
+| `restore(group)` | Gives a group exactly the places that it lists, even closed ones. Use it for a group that's already running, when you fill a new tree. |
 
 A bad call fails with a `Problem`, and changes nothing. A tree is a plain value, so you can try a
-request on a copy. NOTES.md says how ties are broken, and how a proposal is chosen.
+request on a copy. NOTES.md has the finer rules, such as how a group is divided within its branch,
+and the steps by which a proposal is chosen.
+
+## When a group doesn't fit
+If there would be room once some groups of a lower priority left, `place` returns their names. This
+*proposal* changes and reserves nothing. To act on it, stop the groups that it names, `release`
+each, and `place` the request again. Each of them leaves whole, with any members in other branches,
+and the package doesn't place it elsewhere. demo/main.stet acts on a proposal, and you can run it
+from this folder with `stet run demo/main.stet`.
 
 A proposal looks at every branch within the spread. It prefers to displace the lowest priority, then
 to lose the fewest members, and then to clear the narrowest branch. So closeness only breaks ties,
 and a request that fits in the free places within its spread displaces nobody.
 
-A proposal names no group that could be spared, but that doesn't mean the fewest members possible.
-`place` looks for one group that would do instead, and not for a better choice of two or more. If a
-host is full with groups of 4, 3, 3 and 1, at one priority, a request for 5 names both groups of 3,
-though the 4 and the 1 would do. The gap can be wide. If a full host has a group of 100, and one
-member of each of 101 groups of 99, a request for 101 there loses 9,999 members where 199 would do.
-
-`place` scans the levels that it tries, and reads every group if the request doesn't fit. A proposal
-reads them again for each level within its spread. On 100,000 hosts of 8 places, a placement took
-0.15 to 0.2 ms. With no racks, one that needs several hosts took about twice that. Clearing a rack
-among 120,000 groups took about 50 ms.
-
-A proposal's time grows with the number of members in the tree. On 20,000 full hosts with 40,000
-groups, it took 10 to 55 ms where each host has 8 places. Where each has 128, it took about 135 ms,
-and up to 430 ms if each group was scattered over many hosts.
-
-Places that have never been taken use no memory. But each member does, about 75 bytes and a copy of
-its path, so limit a size that comes from outside if your locations are huge.
-
 ## Near a location
-Name a location, on any level, that the group would like to be near.
+A request can come with a *wish*, which names a location, on any level, that the group would like to
+be near.
 
 ```stet
 import local/placement { Request, Tree }
@@ -112,16 +121,24 @@ hold the group, it goes there and isn't split over a near rack. A request that d
 same answer as without the wish, so name the location again when you act on a proposal. A tree
 doesn't remember the wish, and `move` takes none.
 
-That limit holds even if the location that you name has free places of its own, since those count as
-being on its level. Say the levels are building, floor and room, hq/f1 has 50 desks that are in no
-room, and annex/f9/store has 1. One person who asks to be near hq/f1 gets the store, in the other
-building, because a room is narrower than a floor. To avoid that, give loose places a room of their
-own: add the 50 desks as hq/f1/open, and that person gets one of them.
+## Moving a group
+`move` gets a placed group onto open places, on the narrowest level that can hold it, in the branch
+where it has the most open places already. A tree doesn't remember a group's spread, so you give it
+again. The group keeps its priority and its age.
 
-A wish adds a search of the locations around the one that you name. On 20,000 hosts in zones and
-racks, that adds less than a millisecond, though it can be most of a request's time. With 40 hosts
-of 4 places in one zone, and the rest, of 8, in another, naming the large zone turned 2 µs into
-66 µs. The search grows with the number of levels: with ten, the worst that we found was about 2 ms.
+Members that are on open places in that branch stay where they are. Each member keeps its position
+in the group's list, so compare the list with the old one to see which to restart. A narrower level
+comes before staying put: if one host could hold a group that's spread over a rack, it all goes
+there, even with nothing closed.
+
+If no branch can hold the group, nothing changes, and you get the answer that you would by releasing
+it and requesting it again. To act on a move's proposal, stop and release the groups that it names,
+and `move` again.
+
+## Draining a host
+To take a working host out of use, close it, and `move` each group that `close` returns. Acting on a
+proposal can release a group that's later in that list. You must then skip it, since moving it would
+fail: `if tree.group(name) is none { continue }`. Call `reopen` when the host is back.
 
 ## When a host fails
 A tree can't tell a dead host from one that's only being drained, so a proposal counts a group on
@@ -226,38 +243,69 @@ The rule has a cost. A group that's requested again may restart all its members,
 healthy hosts, and it counts as new. Groups that were stopped, or found no room, are no longer in
 the tree, so request them again once there's room.
 
-A move leaves members where they are if they're on open places in the branch that it chooses. Each
-member keeps its position in the group's list, so compare the list with the old one to see which to
-restart. A narrower level comes before staying put: if one host could hold a group that's spread
-over a rack, it all goes there, even with nothing closed. A tree doesn't remember a group's spread,
-so you give it again.
+## After a restart
+Save what `groups()` and `closed_locations()` return. To build the tree again, add the locations,
+close those that were closed, and only then `restore` the groups. Closing last gives the same tree,
+but it's much slower, since each `close` reads every group that's there. A restored group counts as
+new, so restore the groups in the order that `groups()` gave them.
 
-**If a host is only being drained,** its groups are still running, so close it and `move` each one.
-To act on a move's proposal, stop and release the groups that it names, and `move` again. That can
-release a group that's later in `close`'s list, which you must then skip, since moving it would
-fail: `if tree.group(name) is none { continue }`.
+## Limits
+**The snuggest branch may be the most scattered.** Only a branch's room counts, and not how many
+hosts that room is on. If r1 has four hosts with 1 free place each, and r2 has one with 2 and one
+with 3, a request for 4 gets all four hosts of r1, though r2 could hold it on two.
 
-`close` reads every group. A move that doesn't fit works out its answer on a copy of the tree, and
-needs as much memory again while it runs. So both grow with the number of members in the tree. These
-times are for 20,000 full hosts with 40,000 groups:
+**A proposal may lose more members than it has to.** It names no group that could be spared, but
+`place` only looks for one group that would do instead, and not for a better choice of two or more.
+If a host is full with groups of 4, 3, 3 and 1, at one priority, a request for 5 names both groups
+of 3, though the 4 and the 1 would do. The gap can be wide. If a full host has a group of 100, and
+one member of each of 101 groups of 99, a request for 101 there loses 9,999 members where 199 would
+do.
+
+**A wish loses to a narrower branch anywhere in the tree,** even if the location that you name has
+free places of its own, since those count as being on its level. Say the levels are building, floor
+and room, hq/f1 has 50 desks that are in no room, and annex/f9/store has 1. One person who asks to
+be near hq/f1 gets the store, in the other building, because a room is narrower than a floor. To
+avoid that, give loose places a room of their own: add the 50 desks as hq/f1/open, and that person
+gets one of them.
+
+**Each member takes memory,** about 75 bytes and a copy of its path, so limit a size that comes from
+outside if your locations are huge. Places that have never been taken use none, and a tree can have
+up to 2^56 of them in all. A move that doesn't fit works out its answer on a copy of the tree, and
+needs as much memory again while it runs.
+
+## How long the calls take
+**Placing** scans the levels that it tries. On 100,000 hosts of 8 places, a placement took 0.15 to
+0.2 ms. With no racks, one that needs several hosts took about twice that. Placing or moving a group
+with no racks takes at most about four times as long as with zones and racks, even if the group
+needs tens of thousands of hosts.
+
+**A wish** adds a search of the locations around the one that you name. On 20,000 hosts in zones and
+racks, that adds less than a millisecond, though it can be most of a request's time. With 40 hosts
+of 4 places in one zone, and the rest, of 8, in another, naming the large zone turned 2 µs into
+66 µs. The search grows with the number of levels: with ten, the worst that we found was about 2 ms.
+
+**Proposals, closing and moves that don't fit** read every group, so they grow with the number of
+members in the tree. A proposal reads the groups again for each level within its spread, but not for
+each branch. Clearing a rack among 120,000 groups, on 100,000 hosts, took about 50 ms. On 20,000
+full hosts of 8 places, with 40,000 groups, each of the calls below takes tens of milliseconds at
+most. With 128 places on each host, some can take hundreds.
 
 | Call | Hosts of 8 places | Hosts of 128 places |
 |-|-|-|
+| A proposal | 10 to 55 ms | About 135 ms, and up to 430 ms with groups scattered over many hosts |
 | `close` | 2 to 10 ms | 30 to 40 ms |
 | A move that doesn't fit | 6 to 50 ms | About 280 ms, and up to 450 ms with scattered groups |
 | A move that fits, `reopen` or `closed_locations` | Under 1 ms | Under 1 ms |
 
-**After a restart, close first.** Add the locations, close those that `closed_locations()` listed,
-and only then restore the groups. With 40,000 groups and 4,000 closed hosts, of 20,000 with 8 places
-each, that took 2 s. Restoring first took 21 s.
+**A restart** with 40,000 groups and 4,000 closed hosts, of 20,000 with 8 places each, took 2 s.
+Restoring the groups before closing the hosts took 21 s.
 
 ## What's proved
 Every call ends, and `Tree.new`, `room`, `group`, `groups` and `closed_locations` never panic. In
 the other calls, every index is in range, and a branch's room can't overflow.
 
 The rules below hold for every tree and request, as long as the call doesn't panic or run out of
-memory, and Stet's own libraries do what they claim. A *branch* is a location and all that's inside
-it, and its *room* is its free places that aren't closed.
+memory, and Stet's own libraries do what they claim.
 
 **Locations**
 - A new tree has no places, no groups and nothing closed.
@@ -314,9 +362,12 @@ it, and its *room* is its free places that aren't closed.
 - It lists its groups by higher priority, then larger, then older.
 - `:no_room` means that displacing every lower priority wouldn't make room.
 
-The claims are on the calls in placement.stet, and those that span several calls are in proved.stet.
+The claims are on the calls in placement.stet, and terms.stet defines the words that they use. Those
+that span several calls are in proved.stet. `stet prove` checks them all.
 
 ## What's only tested
+`stet test --scripts` runs the tests, which cover these things that no proof does:
+
 - Which proposal is chosen among those with the lowest highest priority: the branch that it starts
   from, including that a narrower one wins a tie, and the groups that it spares.
 - That proposals, closing and moving are quick on 20,000 hosts of 8 places, which
@@ -333,7 +384,7 @@ The claims are on the calls in placement.stet, and those that span several calls
 - That `add`, `place`, `release`, `restore`, `close`, `reopen` and `move` don't panic. A few
   counters are checked for overflow at run time, and `place` and `move` use stack for each level.
 
-tests/model.tests runs random histories on a tree and on a plain model of NOTES.md, and expects the
-very same placements, moves and proposals from both. Its trees are small, so test/large_tree.stet
-runs large ones, where it checks only that groups are placed, proposals work, and groups can be
-moved and restored.
+tests/histories.tests runs random histories on a tree and on a plain model of the rules, and expects
+the very same placements, moves and proposals from both. Its trees are small, so
+test/large_tree.stet runs large ones, where it checks only that groups are placed, proposals work,
+and groups can be moved and restored.
