@@ -68,10 +68,9 @@ internal proof fn smaller_makes_no_room(tree: Tree, request: Request, names: [Te
 
   claim tree.has_no_room_without(request, name)
 
-  // The proof is slow without these steps.
+  // The proof is slow without this step.
   spec leaving = tenants_named(tree.roster, names)
   prove members_of(leaving) == tree.members_named(names)
-  prove any tenant in leaving { tenants[name].priority <= tenant.priority }
 }
 
 // If releasing one group wouldn't make room on the spread's level, it makes none on a narrower one.
